@@ -1,0 +1,56 @@
+// Which trees can be seen from a planting spot. There's a tree on every spot but the visitor's own.
+import ./factors { are_coprime, lowest_terms, share_no_factor }
+
+// Nobody can walk this far, and it keeps sums on positions from overflowing.
+pub const farthest = 1_000_000_000
+
+pub type Coordinate = Int where -farthest <= it <= farthest
+
+// A planting spot, counted in rows from where the visitor first stood.
+pub data Spot { east: Coordinate, north: Coordinate }
+
+pub const gate = Spot { east: 0, north: 0 }
+
+pub fn Spot.moved(self, east: Int, north: Int) -> Spot? {
+  Spot { east: try Coordinate.of(@east + east), north: try Coordinate.of(@north + north) }
+}
+
+// Whether `middle` is on the straight line from one spot to another, and is neither of them.
+pub spec fn is_between(from: Spot, middle: Spot, to: Spot) -> Bool {
+  (x, y) = (to.east - from.east, to.north - from.north)
+  (a, b) = (middle.east - from.east, middle.north - from.north)
+  a * y == b * x and 0 < a * x + b * y < x * x + y * y
+}
+
+// The largest number that divides both of a tree's offsets. It's 0 for the spot itself.
+pub fn shared_factor(from: Spot, tree: Spot) -> Int {
+  (tree.east - from.east).gcd(tree.north - from.north)
+}
+
+pub fn is_visible(from: Spot, tree: Spot) -> Bool {
+  claim result == share_no_factor(tree.east - from.east, tree.north - from.north)
+
+  are_coprime(tree.east - from.east, tree.north - from.north)
+}
+
+// The visible tree that stands in front of a hidden one.
+pub fn blocker(from: Spot, tree: Spot) -> Spot? {
+  claim (result is none) == (tree == from or is_visible(from, tree))
+  claim if result is some(front) { is_between(from, front, tree) and is_visible(from, front) }
+
+  if shared_factor(from, tree) <= 1 { return none }
+  (east, north) = lowest_terms(tree.east - from.east, tree.north - from.north)
+  Spot { east: from.east + east, north: from.north + north }
+}
+
+// Nobody is ever said to see through a trunk.
+pub proof fn nothing_hides_a_visible_tree(from: Spot, other: Spot, tree: Spot) {
+  claim if is_visible(from, tree) { not is_between(from, other, tree) }
+
+  (x, y) = (tree.east - from.east, tree.north - from.north)
+  (a, b) = (other.east - from.east, other.north - from.north)
+  if is_visible(from, tree) and a * y == b * x {
+    steps = factors.whole_steps(x, y, a, b)
+    prove a * x + b * y == steps * (x * x + y * y)
+  }
+}
