@@ -1,0 +1,51 @@
+// A challenge: find a spot from which several blossoming trees are all visible.
+import ./sight { Spot, is_visible }
+
+const fewest_trees = 3
+
+pub fn sees_all(spot: Spot, trees: [Spot]) -> Bool {
+  claim result == every tree in trees { is_visible(spot, tree) }
+
+  trees.all(tree => is_visible(spot, tree))
+}
+
+// Only this file can make one, so there's no challenge without an answer.
+pub type Challenge {
+  pub readonly start: Spot,
+  pub readonly trees: List<Spot>,
+  pub readonly answer: Spot,
+}
+  claim sees_all(@answer, @trees)
+  claim @trees.size >= fewest_trees and not sees_all(@start, @trees)
+
+// Searches a plot for an answer, and sets the challenge only if it finds one.
+pub fn Challenge.set(start: Spot, trees: [Spot], plot: [Spot]) -> Challenge? {
+  spec is_worth_setting = trees.size >= fewest_trees and not sees_all(start, trees)
+  claim (result is not none) == (is_worth_setting and any spot in plot { sees_all(spot, trees) })
+  claim if result is some(set) {
+    set.start == start and set.trees == trees and plot.has(set.answer)
+  }
+
+  if trees.size < fewest_trees or sees_all(start, trees) { return none }
+  answer = try plot.first_where(spot => sees_all(spot, trees))
+  Challenge { start, trees, answer }
+}
+
+// Any spot that sees the trees will do, and not just the one that the search found.
+pub fn Challenge.is_solved_at(self, spot: Spot) -> Bool {
+  claim result == every tree in @trees { is_visible(spot, tree) }
+
+  sees_all(spot, @trees)
+}
+
+// A hint: whether this factor divides both offsets from a spot to one of the trees.
+pub fn Challenge.rules_out(self, spot: Spot, factor: Int) -> Bool {
+  require factor > 1
+
+  // A hint never steers her away from an answer.
+  claim if result { not @is_solved_at(spot) }
+
+  @trees.any(
+    tree => (tree.east - spot.east) % factor == 0 and (tree.north - spot.north) % factor == 0
+  )
+}
