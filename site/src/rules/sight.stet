@@ -15,6 +15,10 @@ pub fn Spot.moved(self, east: Int, north: Int) -> Spot? {
   Spot { east: try Coordinate.of(@east + east), north: try Coordinate.of(@north + north) }
 }
 
+pub fn Spot.steps_to(self, other: Spot) -> Int {
+  (other.east - @east).abs() + (other.north - @north).abs()
+}
+
 // Whether `middle` is on the straight line from one spot to another, and is neither of them.
 pub spec fn is_between(from: Spot, middle: Spot, to: Spot) -> Bool {
   (x, y) = (to.east - from.east, to.north - from.north)

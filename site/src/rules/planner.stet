@@ -1,0 +1,64 @@
+// Chooses which trees blossom. It only proposes them, and `Challenge.set` decides.
+import random
+import ./challenge { Challenge }
+import ./sight { Spot, gate, is_visible }
+
+// A challenge's plot reaches this many rows each way from its middle.
+pub const plot_reach = 6
+pub const most_trees = 8
+
+// The plot lies a little north of the start, so that its trees are in front of the visitor.
+pub fn plot_middle(start: Spot) -> Spot { start.moved(0, 4) else start }
+
+// A challenge's number decides its pattern of trees, so it's the same puzzle for everyone.
+pub fn numbered(number: Int, start: Spot) -> Challenge {
+  // At the very edge of the orchard there's no room for a plot.
+  has_room = max(start.east.abs(), start.north.abs()) < sight.farthest - 2 * plot_reach
+  from = if has_room { start } else { gate }
+  plot = square(plot_middle(from), plot_reach).sorted_by(spot => from.steps_to(spot))
+  var rng = random.new(number)
+  loop {
+    if Challenge.set(from, propose(number, from, plot, edit rng), plot) is some(set) { return set }
+  }
+}
+
+// Later challenges have more trees, and each is the most awkward of more candidates.
+fn propose(number: Int, start: Spot, plot: [Spot], edit rng: random.Rng) -> List<Spot> {
+  difficulty = number.clamp(1, 12)
+  var free = square(plot_middle(start), plot_reach - 1).filter(tree => is_ahead(start, tree))
+  var answers: List<Spot> = plot, trees = List<Spot>()
+  for _ in 0..min(2 + difficulty, most_trees) {
+    candidates = rng.sample(free, 2 + difficulty)
+    tree = candidates.min_by(candidate => ease(start, answers, candidate)) else break
+    answers.retain(spot => is_visible(spot, tree))
+    free.retain(other => other != tree)
+    trees.push(tree)
+  }
+
+  trees.sorted_by(tree => (tree.east, tree.north))
+}
+
+fn is_ahead(start: Spot, tree: Spot) -> Bool {
+  along = tree.north - start.north
+  along >= 2 and (tree.east - start.east).abs() <= along
+}
+
+// How easy the challenge would be with this tree added. An answer that's one step from the start
+// counts for many, and leaving no answer is worst of all.
+fn ease(start: Spot, answers: [Spot], tree: Spot) -> Int {
+  left = answers.filter(spot => is_visible(spot, tree))
+  if left.is_empty() { return Int.max_value() }
+  nearby = square(start, 1)
+  left.size + 20 * left.count(spot => nearby.has(spot))
+}
+
+pub fn square(middle: Spot, reach: Int) -> List<Spot> {
+  var spots = List<Spot>()
+  for north in -reach..=reach {
+    for east in -reach..=reach {
+      if middle.moved(east, north) is some(spot) { spots.push(spot) }
+    }
+  }
+
+  spots
+}
