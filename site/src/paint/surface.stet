@@ -1,0 +1,20 @@
+// Keeps a canvas as sharp as the screen that it's on.
+import browser
+import ./frame { Frame }
+
+// A pen that counts in CSS pixels, and the size that it has to fill.
+pub fn prepare(canvas: HTMLCanvasElement) -> (CanvasRenderingContext2D, Frame) {
+  pen = canvas.get_context("2d") else panic("the canvas is only used in 2D")
+  frame = Frame { width: F64(canvas.client_width), height: F64(canvas.client_height) }
+  density = min(window.device_pixel_ratio, 2.0)
+  width = (frame.width * density).to_int_clamped()
+  height = (frame.height * density).to_int_clamped()
+  if canvas.width != width or canvas.height != height {
+    canvas.width = width
+    canvas.height = height
+  }
+
+  pen.reset_transform()
+  pen.scale(density, density)
+  (pen, frame)
+}
