@@ -1,8 +1,21 @@
 // The Endless Almond Orchard.
+import widgets/shortcuts
+import widgets/tooltips
+import ./views/commands
 import ./views/scene { Scene }
+import ./views/toolbar { Toolbar }
+
+var keys = shortcuts.Listener()
 
 view Page() {
-  <main>
-    <div class="stage"><Scene/></div>
+  <main
+    class="light"
+    on.keydown={if @keys.press(event, commands.all) is some(command) { commands.run(command) }}
+  >
+    <div class="stage">
+      <Scene/>
+      <Toolbar/>
+    </div>
+    <tooltips.Tooltips/>
   </main>
 }

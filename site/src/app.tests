@@ -1,8 +1,57 @@
-import test_tabs { css, open_tab }
+import test_tabs { wait }
+import ./helpers { drag_round, open_orchard, orchard, rest, text_of, x_of }
 
-test "the orchard has sky above and grass below" with test_tabs {
-  tab = open_tab("/")
-  sky = tab.color_at(css("#orchard"), 700.0, 2.0)
-  grass = tab.color_at(css("#orchard"), 700.0, 790.0)
-  expect sky.b > sky.g > sky.r and grass.g > max(grass.r, grass.b)
+with test_tabs
+
+test "dragging north into the middle puts the nearest trunk there, with grass on each side" {
+  tab = open_orchard()
+  expect text_of(tab, "#bearing") == "7°"
+  drag_round(tab, -0.11)
+  expect text_of(tab, "#bearing") == "0°"
+
+  trunk = tab.color_at(orchard, x_of(tab, 0.0), 550.0)
+  grass = tab.color_at(orchard, x_of(tab, 0.05), 550.0)
+  expect trunk.r > trunk.g and grass.g > grass.r
+}
+
+test "the arrow keys turn, round past north" {
+  tab = open_orchard()
+  for _ in 0..6 { tab.press("left") }
+  rest()
+  expect text_of(tab, "#bearing") == "355°"
+}
+
+test "zooming stops at its limits" {
+  tab = open_orchard()
+  expect tab.is_disabled("Zoom out")
+  for _ in 0..15 { tab.press("+") }
+  expect text_of(tab, "#zoom") == "×16,384" and tab.is_disabled("Zoom in")
+  tab.click("Zoom out")
+  expect text_of(tab, "#zoom") == "×8,192"
+  tab.click("Zoom all the way out")
+  expect text_of(tab, "#zoom") == "×1.0"
+  tab.scroll_by(orchard, 0.0, -200.0)
+  expect tab.is_enabled("Zoom out")
+}
+
+test "a pinch zooms, and an interrupted touch leaves the view free to turn" {
+  tab = open_orchard()
+  tab.finger_down(orchard, 300.0, 200.0)
+  tab.finger_down(orchard, 400.0, 200.0, finger: 2)
+  tab.finger_move(orchard, 600.0, 200.0, finger: 2)
+  tab.cancel_touch()
+  expect text_of(tab, "#zoom") == "×3.0"
+
+  before = text_of(tab, "#bearing")
+  drag_round(tab, 0.3)
+  expect text_of(tab, "#zoom") == "×3.0" and text_of(tab, "#bearing") != before
+}
+
+test "she turns slowly until she's stopped" {
+  tab = open_orchard()
+  tab.click("Turn slowly")
+  wait(5s)
+  tab.click("Turn slowly")
+  rest()
+  expect text_of(tab, "#bearing") == "27°"
 }

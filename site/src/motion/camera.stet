@@ -14,6 +14,9 @@ pub const haze_depth = 42.0
 // An avenue is open once its first tree seems no farther off than this.
 pub const open_depth = 6.0
 
+// She faces an avenue that's within this many focal lengths of the middle.
+const facing_spread = 0.022
+
 pub data Camera {
   spot: Spot = gate,
   // How far the eye is from that spot, while she walks or leans.
@@ -92,6 +95,13 @@ pub fn Camera.openings(self, spread: F64) -> List<Opening> {
 
   found.sorted_by(opening => opening.side)
 }
+
+// The avenue that she's looking down, if there's one close to the middle of the view.
+pub fn Camera.faced(self) -> Opening? {
+  @openings(facing_spread).min_by(opening => opening.side.abs())
+}
+
+pub fn Camera.heading_at(self, side: F64) -> F64 { @heading + (side / @zoom).atan() }
 
 // How far off an avenue's first tree seems when she faces it.
 pub fn Camera.depth_of(self, way: Avenue) -> F64 { way.stride() / @zoom.sqrt() }

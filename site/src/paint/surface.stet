@@ -2,10 +2,13 @@
 import browser
 import ./frame { Frame }
 
-// A pen that counts in CSS pixels, and the size that it has to fill.
-pub fn prepare(canvas: HTMLCanvasElement) -> (CanvasRenderingContext2D, Frame) {
+pub fn size_of(canvas: HTMLCanvasElement) -> Frame {
+  Frame { width: F64(canvas.client_width), height: F64(canvas.client_height) }
+}
+
+// A pen that counts in CSS pixels.
+pub fn prepare(canvas: HTMLCanvasElement, frame: Frame) -> CanvasRenderingContext2D {
   pen = canvas.get_context("2d") else panic("the canvas is only used in 2D")
-  frame = Frame { width: F64(canvas.client_width), height: F64(canvas.client_height) }
   density = min(window.device_pixel_ratio, 2.0)
   width = (frame.width * density).to_int_clamped()
   height = (frame.height * density).to_int_clamped()
@@ -16,5 +19,5 @@ pub fn prepare(canvas: HTMLCanvasElement) -> (CanvasRenderingContext2D, Frame) {
 
   pen.reset_transform()
   pen.scale(density, density)
-  (pen, frame)
+  pen
 }

@@ -1,30 +1,79 @@
-// The view through the visitor's eyes.
+// The view through the visitor's eyes, which she drags to turn and pinches to zoom.
 import browser
-import ../motion/camera { Camera }
+import extra/gestures
+import ../paint/frame { Frame }
 import ../paint/land
 import ../paint/sprites { Sprites }
 import ../paint/surface
 import ../paint/trees
+import ../state/visit
 
-var resizes = 0
+// A flick carries on as far as it would have gone in this many milliseconds.
+const coasting_time = 110.0
+
+var size = Frame { width: 0.0, height: 0.0 }
+var pointers = gestures.Pointers.new()
+var flick = gestures.Flick.new()
 
 fn keep_painted(canvas: HTMLCanvasElement) {
   stamps = Sprites()
-  ResizeObserver(_ => @resizes += 1).observe(canvas)
+  @size = surface.size_of(canvas)
+  ResizeObserver(_ => @size = surface.size_of(canvas)).observe(canvas)
   loop {
-    painted = @resizes
-    (pen, frame) = surface.prepare(canvas)
-    land.paint(pen, frame)
-    trees.paint(pen, frame, trees.in_view(Camera { heading: 0.3 }, frame.spread(), []), stamps)
-    await until @resizes != painted
+    painted = (visit.eye, @size)
+    pen = surface.prepare(canvas, @size)
+    land.paint(pen, @size)
+    trees.paint(pen, @size, trees.in_view(visit.eye, @size.spread(), []), stamps)
+    await until (visit.eye, @size) != painted
   }
 }
 
+fn press(event: PointerEvent) {
+  if event.button != 0 { return }
+  @pointers.press(event)
+  @flick = gestures.Flick.new()
+}
+
+fn drag(event: PointerEvent) {
+  motion = @pointers.move(event) else return
+  @flick.add(motion, event.time_stamp)
+  (from, to) = (@size.side_at(motion.x - motion.dx), @size.side_at(motion.x))
+  visit.look(gaze => gaze.pull(from, to, motion.scale))
+}
+
+fn lift(event: PointerEvent) {
+  @pointers.lift(event)
+  (speed, _) = @flick.speed(event.time_stamp) else (0.0, 0.0)
+  release(-speed * coasting_time / @size.focal())
+}
+
+fn cancel(event: PointerEvent) {
+  @pointers.cancel(event)
+  release(0.0)
+}
+
+fn release(fling: F64) {
+  if @pointers.count() == 0 { visit.look(gaze => gaze.let_go(fling.clamp(-1.0, 1.0))) }
+}
+
+fn turn_wheel(event: PointerEvent) {
+  event.prevent_default()
+  motion = gestures.wheel(event, always_zooms: true)
+  side = @size.side_at(motion.x)
+  visit.look(gaze => gaze.zoom_by(motion.scale, side: side))
+}
+
 pub view Scene() {
-  <canvas
-    id="orchard"
-    role="img"
-    aria-label="The orchard"
-    on.mount={await keep_painted(element)}
-  ></canvas>
+  <div class="scene" on.wheel={turn_wheel(event)}>
+    <canvas
+      id="orchard"
+      role="img"
+      aria-label="Rows of almond trees, which go on forever"
+      on.mount={await keep_painted(element)}
+      on.pointerdown={press(event)}
+      on.pointermove={drag(event)}
+      on.pointerup={lift(event)}
+      on.pointercancel={cancel(event)}
+    ></canvas>
+  </div>
 }

@@ -1,0 +1,31 @@
+import test_tabs { BrowserTab, css, open_tab, wait }
+
+pub const orchard = css("#orchard")
+
+// Few frames make the tests quick.
+pub fn open_orchard() -> BrowserTab {
+  tab = open_tab("/")
+  tab.set_frame_rate(4)
+  tab
+}
+
+// Waits for any turn or walk to end.
+pub fn rest() { wait(5s) }
+
+pub fn text_of(tab: BrowserTab, selector: Str) -> Text { tab.texts(css(selector)).join(" | ") }
+
+// Where the scene shows something that's `side` focal lengths right of its middle.
+pub fn x_of(tab: BrowserTab, side: F64) -> F64 {
+  box = tab.bounding_box(orchard)
+  box.width / 2.0 + side * max(box.width / 1.5, box.height * 0.95)
+}
+
+// Drags the direction that's `angle` radians to the right into the middle.
+pub fn drag_round(tab: BrowserTab, angle: F64) {
+  tab.point_at(orchard, x_of(tab, angle.tan()), 200.0)
+  tab.pointer_down()
+  tab.point_at(orchard, x_of(tab, 0.0), 200.0)
+  wait(500ms)
+  tab.pointer_up()
+  rest()
+}

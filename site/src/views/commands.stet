@@ -1,0 +1,34 @@
+// What the keys and the toolbar can do.
+import widgets/shortcuts
+import ../state/visit
+
+const key_turn = 0.035
+
+pub table Command | label: Str             | keys: Str {
+  turn_left       | "Turn left"            | "left"
+  turn_right      | "Turn right"           | "right"
+  sweep           | "Turn slowly"          | "t"
+  zoom_in         | "Zoom in"              | "plus"
+  zoom_out        | "Zoom out"             | "-"
+  unzoom          | "Zoom all the way out" | "0"
+}
+
+pub const listed = Command.all.map(command => bind(command, command.keys))
+
+// On most keyboards + needs Shift, and shares its key with =.
+pub const all = listed + [bind(:zoom_in, "shift+plus"), bind(:zoom_in, "=")]
+
+fn bind(command: Command, keys: Str) -> shortcuts.Command<Command> {
+  shortcuts.Command { id: command, label: command.label, keys }
+}
+
+pub fn run(command: Command) {
+  match command {
+    :turn_left => visit.look(gaze => gaze.turn(-key_turn))
+    :turn_right => visit.look(gaze => gaze.turn(key_turn))
+    :sweep => visit.look(gaze => gaze.toggle_sweep())
+    :zoom_in => visit.look(gaze => gaze.zoom_by(2.0))
+    :zoom_out => visit.look(gaze => gaze.zoom_by(0.5))
+    :unzoom => visit.look(gaze => gaze.zoom_by(0.0))
+  }
+}

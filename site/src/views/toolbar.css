@@ -1,0 +1,5 @@
+.toolbar { position: absolute; top: 0.75rem; inset-inline: 0.75rem; display: flex; justify-content: space-between; pointer-events: none }
+.toolbar > div { display: flex; padding: 0.15rem; border-radius: 2rem; pointer-events: auto }
+button { min-width: 2.4rem; padding-inline: 0.5rem; border-radius: 2rem; font-variant-numeric: tabular-nums }
+#bearing { width: 2rem; text-align: end }
+#zoom { width: 3.6rem }
