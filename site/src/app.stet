@@ -1,6 +1,7 @@
 // The Endless Almond Orchard.
 import widgets/shortcuts
 import widgets/tooltips
+import ./views/caption { Caption }
 import ./views/commands
 import ./views/scene { Scene }
 import ./views/toolbar { Toolbar }
@@ -15,6 +16,7 @@ view Page() {
     <div class="stage">
       <Scene/>
       <Toolbar/>
+      <Caption/>
     </div>
     <tooltips.Tooltips/>
   </main>

@@ -27,6 +27,25 @@ pub fn Gaze.aim(edit self, heading: F64, zoom: F64) {
   @mode = :gliding
 }
 
+// Turns to an avenue, and zooms only if it would otherwise be too narrow or too wide to make out.
+pub fn Gaze.face(edit self, way: Avenue) {
+  is_clear = 0.9 <= @aimed().depth_of(way) < camera.open_depth
+  @aim(way.heading(), if is_clear { @aimed_zoom } else { camera.zoom_for(way, 3.0) })
+}
+
+// Turns to the next open avenue on the right, or on the left if `direction` is -1.
+pub fn Gaze.face_next(edit self, direction: F64) {
+  loop {
+    beyond = @aimed().openings(0.9).filter(opening => opening.side * direction > 0.001)
+    if beyond.min_by(opening => opening.side.abs()) is some(next) {
+      return @aim(next.avenue.heading(), @aimed_zoom)
+    }
+
+    // She's zoomed far into a wide avenue. Without any zoom, there's always another in view.
+    @zoom_by(0.5)
+  }
+}
+
 // Turns by a share of the view, and so more finely when she's zoomed in.
 pub fn Gaze.turn(edit self, side: F64) { @aim(@aimed_heading + side / @aimed_zoom, @aimed_zoom) }
 

@@ -43,3 +43,20 @@ test "any turns and zooms come to rest, within the limits of zoom" (moves: List<
   gaze.run(5)
   expect gaze.mode == :resting and 1.0 <= gaze.zoom <= most_zoom
 }
+
+test "she can face any avenue of up to 500 rows each way" (east: i16, north: i16, doublings: u8) {
+  if east % 501 == 0 and north % 501 == 0 { return }
+  way = Avenue.toward(east % 501, north % 501)
+  var gaze = Gaze(0.0)
+  gaze.zoom_by(2.0.powi(doublings % 15))
+  gaze.face(way)
+  gaze.run(5)
+  expect gaze.mode == :resting and gaze.aimed().faced()?.avenue == way
+}
+
+test "from deep in a wide avenue, she zooms out to find the next" {
+  var gaze = Gaze(0.0)
+  gaze.zoom_by(most_zoom)
+  gaze.face_next(-1.0)
+  expect gaze.aimed_zoom == 16.0 and gaze.aimed().faced()?.avenue == Avenue.toward(-1, 23)
+}

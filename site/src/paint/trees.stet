@@ -54,11 +54,20 @@ pub fn held_back(place: Place, zoom: F64) -> Place {
 
 pub fn paint(pen: CanvasRenderingContext2D, frame: Frame, trees: [Standing], sprites: Sprites) {
   for tree in trees {
-    paint_carpet(pen, frame, tree, sprites.get(tree.bloom, tree.shape))
+    paint_tree(pen, frame, tree, sprites.get(tree.bloom, tree.shape))
   }
 
+  pen.global_alpha = 1
+}
+
+pub fn paint_carpets(
+  pen: CanvasRenderingContext2D,
+  frame: Frame,
+  trees: [Standing],
+  sprites: Sprites,
+) {
   for tree in trees {
-    paint_tree(pen, frame, tree, sprites.get(tree.bloom, tree.shape))
+    paint_carpet(pen, frame, tree, sprites.get(tree.bloom, tree.shape))
   }
 
   pen.global_alpha = 1

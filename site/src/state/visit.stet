@@ -8,6 +8,7 @@ const first_heading = 0.12
 pub var sight_line = Gaze(first_heading)
 
 pub live eye = Camera { heading: @sight_line.heading, zoom: @sight_line.zoom }
+pub live faced = @eye.faced()?.avenue
 
 pub fn look(change: fn(edit Gaze)) { change(edit @sight_line) }
 

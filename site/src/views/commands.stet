@@ -4,13 +4,15 @@ import ../state/visit
 
 const key_turn = 0.035
 
-pub table Command | label: Str             | keys: Str {
-  turn_left       | "Turn left"            | "left"
-  turn_right      | "Turn right"           | "right"
-  sweep           | "Turn slowly"          | "t"
-  zoom_in         | "Zoom in"              | "plus"
-  zoom_out        | "Zoom out"             | "-"
-  unzoom          | "Zoom all the way out" | "0"
+pub table Command | label: Str                 | keys: Str {
+  turn_left       | "Turn left"                | "left"
+  turn_right      | "Turn right"               | "right"
+  previous_avenue | "Next avenue to the left"  | "shift+left"
+  next_avenue     | "Next avenue to the right" | "shift+right"
+  sweep           | "Turn slowly"              | "t"
+  zoom_in         | "Zoom in"                  | "plus"
+  zoom_out        | "Zoom out"                 | "-"
+  unzoom          | "Zoom all the way out"     | "0"
 }
 
 pub const listed = Command.all.map(command => bind(command, command.keys))
@@ -26,6 +28,8 @@ pub fn run(command: Command) {
   match command {
     :turn_left => visit.look(gaze => gaze.turn(-key_turn))
     :turn_right => visit.look(gaze => gaze.turn(key_turn))
+    :previous_avenue => visit.look(gaze => gaze.face_next(-1.0))
+    :next_avenue => visit.look(gaze => gaze.face_next(1.0))
     :sweep => visit.look(gaze => gaze.toggle_sweep())
     :zoom_in => visit.look(gaze => gaze.zoom_by(2.0))
     :zoom_out => visit.look(gaze => gaze.zoom_by(0.5))

@@ -2,10 +2,9 @@
 import browser
 import extra/gestures
 import ../paint/frame { Frame }
-import ../paint/land
+import ../paint/picture { Picture }
 import ../paint/sprites { Sprites }
 import ../paint/surface
-import ../paint/trees
 import ../state/visit
 
 // A flick carries on as far as it would have gone in this many milliseconds.
@@ -15,16 +14,16 @@ var size = Frame { width: 0.0, height: 0.0 }
 var pointers = gestures.Pointers.new()
 var flick = gestures.Flick.new()
 
+live scenery = Picture { frame: @size, camera: visit.eye, blossoming: [] }
+
 fn keep_painted(canvas: HTMLCanvasElement) {
   stamps = Sprites()
   @size = surface.size_of(canvas)
   ResizeObserver(_ => @size = surface.size_of(canvas)).observe(canvas)
   loop {
-    painted = (visit.eye, @size)
-    pen = surface.prepare(canvas, @size)
-    land.paint(pen, @size)
-    trees.paint(pen, @size, trees.in_view(visit.eye, @size.spread(), []), stamps)
-    await until (visit.eye, @size) != painted
+    painted = @scenery
+    painted.paint(surface.prepare(canvas, @size), stamps)
+    await until @scenery != painted
   }
 }
 

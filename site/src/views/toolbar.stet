@@ -32,7 +32,7 @@ pub view Toolbar() {
   </div>
 }
 
-view Tool(command: Command, children: view(), ...button) {
+pub view Tool(command: Command, children: view(), ...button) {
   <button
     class="ghost"
     aria-label={command.label}

@@ -1,0 +1,62 @@
+// The sunlight that comes down an avenue as she turns to face it.
+import browser
+import ../motion/camera { Camera, Opening }
+import ./frame { Frame, eye_height }
+
+// How far from the middle of the view an avenue is half lit, for each row of its lane's width.
+const flash_spread = 0.1
+
+// The apparent width of the lane on each side of an avenue's trees.
+fn lane_width(camera: Camera, opening: Opening) -> F64 { 1.0 / camera.depth_of(opening.avenue) }
+
+fn brightness(camera: Camera, opening: Opening) -> F64 {
+  0.5.pow((opening.side / (flash_spread * min(lane_width(camera, opening), 0.7))).powi(2))
+}
+
+// The grass is lit as far as the next line of trees on each side.
+pub fn paint_lanes(
+  pen: CanvasRenderingContext2D,
+  frame: Frame,
+  camera: Camera,
+  openings: [Opening],
+) {
+  sunlight = pen.create_linear_gradient(0, frame.horizon(), 0, frame.height)
+  sunlight.add_color_stop(0, "rgb(255 246 190)")
+  sunlight.add_color_stop(0.25, "rgb(255 232 140 / 0.62)")
+  sunlight.add_color_stop(1, "rgb(240 225 110 / 0.16)")
+  pen.fill_style = sunlight
+  for opening in openings {
+    lit = brightness(camera, opening)
+    if lit < 0.02 { continue }
+    x = frame.x(opening.side)
+    reach = lane_width(camera, opening) * (frame.height - frame.horizon()) / eye_height
+    pen.global_alpha = lit
+    pen.begin_path()
+    pen.move_to(x, frame.horizon())
+    pen.line_to(x + reach, frame.height)
+    pen.line_to(x - reach, frame.height)
+    pen.fill()
+  }
+
+  pen.global_alpha = 1
+}
+
+// The glare at the far end, which spills over the distant trunks.
+pub fn paint_glare(
+  pen: CanvasRenderingContext2D,
+  frame: Frame,
+  camera: Camera,
+  openings: [Opening],
+) {
+  for opening in openings {
+    lit = brightness(camera, opening)
+    (x, y) = (frame.x(opening.side), frame.horizon())
+    radius = frame.focal() * (0.02 + 0.13 * lit) * min(lane_width(camera, opening), 1.0).sqrt()
+    glare = pen.create_radial_gradient(x, y, 0, x, y, radius)
+    glare.add_color_stop(0, "rgb(255 250 215 / {0.5 + 0.5 * lit})")
+    glare.add_color_stop(0.3, "rgb(255 226 140 / {0.2 + 0.4 * lit})")
+    glare.add_color_stop(1, "rgb(255 226 140 / 0)")
+    pen.fill_style = glare
+    pen.fill_rect(x - radius, y - radius, 2.0 * radius, 2.0 * radius)
+  }
+}

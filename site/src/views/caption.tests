@@ -1,0 +1,42 @@
+import test_tabs { wait }
+import ../helpers { drag_round, open_orchard, orchard, rest, text_of, x_of }
+
+with test_tabs
+
+test "an avenue lights up and is named when she turns to it" {
+  tab = open_orchard()
+  expect tab.is_visible("Drag to turn, slowly.")
+  unlit = tab.color_at(orchard, x_of(tab, 0.0), 485.0)
+
+  drag_round(tab, 0.25)
+  expect text_of(tab, ".caption")
+    == "2/5 2 rows across for every 5 along Looking north-east · on your chart"
+  expect tab.color_at(orchard, x_of(tab, 0.0), 485.0).r > unlit.r + 50
+
+  drag_round(tab, -0.27)
+  expect tab.is_visible("Between avenues")
+}
+
+test "the arrows go from one avenue to the next, in order" {
+  tab = open_orchard()
+  var names = List<Text>()
+  for side in ["right", "right", "left", "left", "left"] {
+    tab.click("Next avenue to the {side}")
+    rest()
+    names.push(text_of(tab, "#avenue"))
+  }
+
+  expect names == ["1/5", "1/4", "1/5", "0/1", "1/5"]
+  expect text_of(tab, ".caption small") == "Looking north-west · on your chart"
+  expect tab.stored(:local, "notebook")
+    == `{"avenues":[{"across":1,"along":5},{"across":1,"along":4},{"across":0,"along":1}]}`
+}
+
+test "avenues that only flash past aren't charted" {
+  tab = open_orchard()
+  tab.press("t")
+  wait(5s)
+  tab.press("t")
+  rest()
+  expect tab.stored(:local, "notebook") == `{"avenues":[{"across":1,"along":2}]}`
+}
