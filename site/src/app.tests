@@ -55,3 +55,16 @@ test "she turns slowly until she's stopped" {
   rest()
   expect text_of(tab, "#bearing") == "27°"
 }
+
+test "the letters step by the compass, and the arrows step the way she faces" {
+  tab = open_orchard()
+  expect text_of(tab, "#position") == "At the gate"
+  for key in ["s", "s", "s", "w", "a", "a", "d"] { tab.press(key) }
+  expect text_of(tab, "#position") == "1 west, 2 south"
+
+  drag_round(tab, 0.45)
+  drag_round(tab, 0.45)
+  tab.press("=")
+  for key in ["up", "up", "up", "up", "down"] { tab.press(key) }
+  expect text_of(tab, "#position") == "2 east, 2 south" and text_of(tab, "#zoom") == "×1.0"
+}

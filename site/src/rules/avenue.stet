@@ -12,6 +12,9 @@ pub Fraction is Json
 
 pub fn Fraction.name(self) -> Text { "{@across}/{@along}" }
 
+// How far across and along one of the avenue's trees is, counting from 1.
+pub fn Fraction.tree(self, nth: Int) -> Text { "({nth * @across}, {nth * @along})" }
+
 pub fn Fraction.in_words(self) -> Text {
   if @across == 0 { return "Straight along the rows" }
   if @along == 0 { return "Straight across the rows" }

@@ -19,6 +19,12 @@ pub fn Spot.steps_to(self, other: Spot) -> Int {
   (other.east - @east).abs() + (other.north - @north).abs()
 }
 
+pub fn Spot.directions_to(self, other: Spot) -> Text {
+  (east, north) = (other.east - @east, other.north - @north)
+  across = "{east.abs()} {if east < 0 { "west" } else { "east" }}"
+  "{across}, {north.abs()} {if north < 0 { "south" } else { "north" }}"
+}
+
 // Whether `middle` is on the straight line from one spot to another, and is neither of them.
 pub spec fn is_between(from: Spot, middle: Spot, to: Spot) -> Bool {
   (x, y) = (to.east - from.east, to.north - from.north)

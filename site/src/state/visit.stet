@@ -1,26 +1,39 @@
 // Where the visitor is and what she's looking at.
-import ../motion/camera { Camera }
 import ../motion/gaze { Gaze }
+import ../motion/visitor { Visitor }
+import ../rules/sight { Spot, gate }
 
 // She begins between two avenues, so that the first one is hers to find.
 const first_heading = 0.12
 
-pub var sight_line = Gaze(first_heading)
+var her = Visitor(gate, first_heading)
 
-pub live eye = Camera { heading: @sight_line.heading, zoom: @sight_line.zoom }
+pub live eye = @her.eye()
+pub live sight_line = @her.gaze
 pub live faced = @eye.faced()?.avenue
+pub live is_leaning = @her.is_leaning
 
-pub fn look(change: fn(edit Gaze)) { change(edit @sight_line) }
+// The spot that she's on, or is walking to.
+pub live spot = @her.walk.to
+pub live has_arrived = @her.walk.has_arrived()
+
+pub fn look(change: fn(edit Gaze)) { @her.look(change) }
+
+pub fn toggle_lean() { @her.toggle_lean() }
+
+pub fn walk_to(destination: Spot) { @her.walk_to(destination) }
+
+pub fn step(east: Int, north: Int) { walk_to(@spot.moved(east, north) else return) }
 
 task move {
-  run while @sight_line.is_moving()
+  run while @her.is_moving()
 
   var last_frame = await Window.next_frame()
   loop {
     now = await Window.next_frame()
 
     // A hidden tab gets no frames, so a long gap counts as a short one.
-    @sight_line.advance(min(now - last_frame, 250.0) / 1000.0)
+    @her.advance(min(now - last_frame, 250.0) / 1000.0)
     last_frame = now
   }
 }

@@ -1,6 +1,6 @@
 // The card under the scene, which names the avenue that she faces.
 import icons { Icon }
-import ../rules/avenue { Avenue }
+import ../rules/avenue { Avenue, Fraction }
 import ../state/notebook
 import ../state/visit
 import ./toolbar { Tool }
@@ -22,6 +22,21 @@ pub view Caption() {
         </p>
       }
     </div>
+    if visit.faced is some(way) {
+      <div class="actions">
+        <button
+          class="small"
+          aria-pressed={visit.is_leaning}
+          disabled={not visit.has_arrived}
+          on.click={visit.toggle_lean()}
+        >
+          <Icon name={icons.eye}/>"Look behind it"
+        </button>
+        <button class="small" on.click={visit.step(way.east, way.north)}>
+          <Icon name={icons.footprints}/>"Walk down it"
+        </button>
+      </div>
+    }
     <Tool command={:next_avenue}><Icon name={icons.chevron_right}/></Tool>
   </div>
 }
@@ -31,8 +46,16 @@ view Named(way: Avenue) {
   <p>
     <strong>{way.fraction().in_words()}</strong>
     <small>
-      "Looking {way.compass_point()}"
-      if notebook.charted.has(way.fraction()) { " · on your chart" }
+      if visit.is_leaning {
+        {hidden_trees(way.fraction())}
+      } else {
+        "Looking {way.compass_point()}"
+        if notebook.charted.has(way.fraction()) { " · on your chart" }
+      }
     </small>
   </p>
+}
+
+fn hidden_trees(name: Fraction) -> Text {
+  "The tree at {name.tree(1)} hides {name.tree(2)}, {name.tree(3)} and so on forever"
 }

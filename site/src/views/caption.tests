@@ -9,7 +9,7 @@ test "an avenue lights up and is named when she turns to it" {
   unlit = tab.color_at(orchard, x_of(tab, 0.0), 485.0)
 
   drag_round(tab, 0.25)
-  expect text_of(tab, ".caption")
+  expect text_of(tab, ".caption .words")
     == "2/5 2 rows across for every 5 along Looking north-east · on your chart"
   expect tab.color_at(orchard, x_of(tab, 0.0), 485.0).r > unlit.r + 50
 
@@ -39,4 +39,29 @@ test "avenues that only flash past aren't charted" {
   tab.press("t")
   rest()
   expect tab.stored(:local, "notebook") == `{"avenues":[{"across":1,"along":2}]}`
+}
+
+test "looking behind a tree shows the ones that it hides" {
+  tab = open_orchard()
+  drag_round(tab, 0.25)
+  tab.click("Look behind it")
+  rest()
+  expect text_of(tab, ".caption small")
+    == "The tree at (2, 5) hides (4, 10), (6, 15) and so on forever"
+
+  // The second tree's trunk is dark against the lit lane, until she stands straight again.
+  expect tab.color_at(orchard, x_of(tab, -0.1), 495.0).g < 110
+  tab.click("Look behind it")
+  rest()
+  expect tab.color_at(orchard, x_of(tab, -0.1), 495.0).g > 170
+}
+
+test "walking down an avenue goes to its first tree, and a second click goes on to the next" {
+  tab = open_orchard()
+  drag_round(tab, -0.5)
+  tab.click("Walk down it")
+  expect text_of(tab, "#position") == "2 west, 5 north" and tab.is_disabled("Look behind it")
+  tab.click("Walk down it")
+  rest()
+  expect text_of(tab, "#position") == "4 west, 10 north" and tab.is_enabled("Look behind it")
 }

@@ -13,6 +13,13 @@ pub table Command | label: Str                 | keys: Str {
   zoom_in         | "Zoom in"                  | "plus"
   zoom_out        | "Zoom out"                 | "-"
   unzoom          | "Zoom all the way out"     | "0"
+  lean            | "Look behind it"           | "l"
+  forward         | "Step forward"             | "up"
+  back            | "Step back"                | "down"
+  north           | "Step north"               | "w"
+  west            | "Step west"                | "a"
+  south           | "Step south"               | "s"
+  east            | "Step east"                | "d"
 }
 
 pub const listed = Command.all.map(command => bind(command, command.keys))
@@ -34,5 +41,17 @@ pub fn run(command: Command) {
     :zoom_in => visit.look(gaze => gaze.zoom_by(2.0))
     :zoom_out => visit.look(gaze => gaze.zoom_by(0.5))
     :unzoom => visit.look(gaze => gaze.zoom_by(0.0))
+    :lean => visit.toggle_lean()
+    :forward => step_ahead(1)
+    :back => step_ahead(-1)
+    :north => visit.step(0, 1)
+    :west => visit.step(-1, 0)
+    :south => visit.step(0, -1)
+    :east => visit.step(1, 0)
   }
+}
+
+fn step_ahead(rows: Int) {
+  (east, north) = visit.eye.nearest_row()
+  visit.step(rows * east, rows * north)
 }

@@ -3,3 +3,4 @@
 button { min-width: 2.4rem; padding-inline: 0.5rem; border-radius: 2rem; font-variant-numeric: tabular-nums }
 #bearing { width: 2rem; text-align: end }
 #zoom { width: 3.6rem }
+#position { display: flex; gap: 0.35rem; align-items: center; margin: 0 auto 0 0.4rem; padding-inline: 0.7rem; border-radius: 2rem; white-space: nowrap }

@@ -1,6 +1,7 @@
 // The buttons that turn and zoom the view.
 import icons { Icon }
 import ../motion/camera { most_zoom }
+import ../rules/sight { gate }
 import ../state/visit
 import ./commands { Command }
 
@@ -24,6 +25,10 @@ pub view Toolbar() {
         <span id="bearing">"{@degrees}°"</span>
       </Tool>
     </div>
+    <p id="position" class="glass">
+      <Icon name={icons.map_pin}/>
+      if visit.spot == gate { "At the gate" } else { {gate.directions_to(visit.spot)} }
+    </p>
     <div class="glass" role="group" aria-label="Zoom">
       <Tool command={:zoom_out} disabled={@zoom <= 1.0}><Icon name={icons.minus}/></Tool>
       <Tool command={:unzoom}><span id="zoom">{magnification(@zoom)}</span></Tool>

@@ -1,0 +1,69 @@
+// The visitor: her walk, her gaze, and how far she leans to see behind a tree.
+import ../rules/sight { Spot }
+import ./camera { Camera }
+import ./gaze { Gaze }
+import ./walk { Walk }
+
+// To look behind a tree, she zooms until it's this deep, and seems to lean this many rows aside.
+const peeking_depth = 1.5
+const full_lean = 0.3
+const lean_seconds = 0.9
+
+pub type Visitor {
+  pub readonly walk: Walk,
+  pub readonly gaze: Gaze,
+  pub readonly is_leaning: Bool = false,
+  lean: F64 = 0.0,  // From 0 to 1.
+}
+
+pub fn Visitor.new(spot: Spot, heading: F64) -> Visitor {
+  Visitor { walk: Walk.standing_at(spot), gaze: Gaze(heading) }
+}
+
+pub fn Visitor.eye(self) -> Camera {
+  position = @walk.eye()
+  aside = full_lean * @lean * @lean * (3.0 - 2.0 * @lean) / @gaze.zoom.sqrt()
+  Camera {
+    spot: position.spot,
+    drift_east: position.drift_east + aside * @gaze.heading.cos(),
+    drift_north: position.drift_north - aside * @gaze.heading.sin(),
+    heading: @gaze.heading,
+    zoom: @gaze.zoom,
+  }
+}
+
+pub fn Visitor.look(edit self, change: fn(edit Gaze)) {
+  @is_leaning = false
+  change(edit @gaze)
+}
+
+// She zooms out to walk, since magnified trunks would go by too fast to follow.
+pub fn Visitor.walk_to(edit self, spot: Spot) {
+  if spot == @walk.to { return }
+  @look(gaze => gaze.zoom_by(0.0))
+  @walk.head_for(spot)
+}
+
+pub fn Visitor.toggle_lean(edit self) {
+  way = @gaze.aimed().faced()?.avenue else return
+  if not @walk.has_arrived() { return }
+  @is_leaning = not @is_leaning
+  if @is_leaning {
+    @gaze.aim(way.heading(), camera.zoom_for(way, peeking_depth))
+  }
+}
+
+fn Visitor.aimed_lean(self) -> F64 {
+  if @is_leaning { 1.0 } else { 0.0 }
+}
+
+pub fn Visitor.is_moving(self) -> Bool {
+  @gaze.is_moving() or not @walk.has_arrived() or @lean != @aimed_lean()
+}
+
+pub fn Visitor.advance(edit self, seconds: F64) {
+  @gaze.advance(seconds)
+  @walk.advance(seconds)
+  step = max(seconds, 0.0) / lean_seconds
+  @lean = @aimed_lean().clamp(@lean - step, @lean + step)
+}
