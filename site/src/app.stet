@@ -2,6 +2,7 @@
 import widgets/shortcuts
 import widgets/tooltips
 import ./views/caption { Caption }
+import ./views/chart_panel { ChartPanel }
 import ./views/commands
 import ./views/scene { Scene }
 import ./views/toolbar { Toolbar }
@@ -18,6 +19,10 @@ view Page() {
       <Toolbar/>
       <Caption/>
     </div>
+    <aside class="stack">
+      <h1>"The Endless Almond Orchard"</h1>
+      <ChartPanel/>
+    </aside>
     <tooltips.Tooltips/>
   </main>
 }

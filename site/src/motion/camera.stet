@@ -3,7 +3,7 @@
 // Zooming in by z spreads directions apart by z, but makes trees only √z times larger. So gaps open
 // faster than trunks thicken, and about as many trees are in view at every zoom.
 import math { pi, tau }
-import ../rules/avenue { Avenue }
+import ../rules/avenue { Avenue, Fraction }
 import ../rules/sight { Spot, gate }
 
 pub const most_zoom = 16_384.0
@@ -109,6 +109,11 @@ pub fn Camera.depth_of(self, way: Avenue) -> F64 { way.stride() / @zoom.sqrt() }
 // The zoom that brings an avenue's first tree to this depth, or as near to it as can be.
 pub fn zoom_for(way: Avenue, depth: F64) -> F64 {
   (way.stride() / depth).powi(2).clamp(1.0, most_zoom)
+}
+
+// Whether zooming can ever open this avenue.
+pub fn can_open(name: Fraction) -> Bool {
+  Camera { zoom: most_zoom }.depth_of(name.avenue_near(0.0)) < open_depth
 }
 
 // The shorter way round from one heading to another.

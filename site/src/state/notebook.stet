@@ -1,6 +1,7 @@
 // What the visitor has found, which the browser keeps for her next visit.
 import json { Json }
 import storage
+import ../motion/camera
 import ../rules/avenue { Fraction }
 import ./visit
 
@@ -9,13 +10,15 @@ Notebook is Json
 
 live saved = storage.slot("notebook", Notebook {})
 
-pub live charted = Set.of(@saved.value.avenues)
+pub live charted = @saved.value.avenues.filter(camera.can_open)
 
-// An avenue is charted when her view comes to rest on it, and not as it flashes past.
-task chart_avenue {
-  run while visit.sight_line.mode == :resting
-  restart on visit.faced
+fn chart(name: Fraction) {
+  if @charted.has(name) { return }
+  @saved.change(it => if not it.avenues.has(name) { it.avenues.push(name) })
+}
 
-  name = visit.faced?.fraction() else return
-  if not @charted.has(name) { @saved.change(it => it.avenues.push(name)) }
+task chart_where_she_stops {
+  restart on visit.settled_on
+
+  chart(visit.settled_on else return)
 }

@@ -13,6 +13,9 @@ pub live sight_line = @her.gaze
 pub live faced = @eye.faced()?.avenue
 pub live is_leaning = @her.is_leaning
 
+// The avenue that her view has come to rest on, unlike those that only flash past.
+pub live settled_on = if @sight_line.mode == :resting { @faced?.fraction() } else { none }
+
 // The spot that she's on, or is walking to.
 pub live spot = @her.walk.to
 pub live has_arrived = @her.walk.has_arrived()

@@ -1,0 +1,63 @@
+import test_tabs { BrowserTab, css }
+import ../helpers { drag_round, open_orchard, rest, text_of }
+
+with test_tabs
+
+fn flowers(tab: BrowserTab) -> Text { text_of(tab, ".flower.found") }
+
+test "an avenue flowers once, however often she finds it or its mirror image" {
+  tab = open_orchard()
+  expect tab.is_visible("No avenues yet") and flowers(tab) == ""
+  drag_round(tab, 0.25)
+  drag_round(tab, -0.38)
+  drag_round(tab, -0.38)
+  expect text_of(tab, "#lineage")
+    == "2/5 is the widest avenue between 1/3 and 1/2: 1 + 1 rows across, and 3 + 2 along."
+  expect text_of(tab, ".flower[aria-current=true]") == "2 5"
+
+  tab.reload()
+  expect tab.is_visible("2 avenues found") and flowers(tab) == "0 1 | 2 5"
+  expect tab.count(css("path.grown")) == 4
+}
+
+test "a bud turns her to its avenue, and zooms in if that's too narrow to see" {
+  tab = open_orchard()
+  tab.click("Find 8/5")
+  rest()
+  expect text_of(tab, "#avenue") == "8/5" and flowers(tab) == "8 5"
+  expect text_of(tab, "#bearing") == "58°" and text_of(tab, "#zoom") == "×9.9"
+}
+
+test "the chart follows her to a higher sheet, and she can climb down and up again" {
+  tab = open_orchard()
+  tab.click("Find 1/5")
+  tab.click("Zoom in")
+  tab.click("Next avenue to the left")
+  rest()
+  expect flowers(tab) == "1 6" and tab.is_visible("Find 2/9")
+  tab.click("Climb down")
+  expect flowers(tab) == "" and text_of(tab, ".more") == "+1"
+  tab.click("Climb above 1/5")
+  expect flowers(tab) == "1 6"
+  tab.click("Back to the trunk")
+  expect tab.is_visible("Find 1/1")
+}
+
+test "two tabs fill the same chart" {
+  (first, second) = (open_orchard(), open_orchard())
+  first.click("Find 1/2")
+  second.click("Find 3/1")
+  rest()
+  expect flowers(first) == "1 2 | 3 1" and flowers(second) == "1 2 | 3 1"
+}
+
+test "a saved name is never shown if it isn't in lowest terms, or can't have been found" {
+  tab = open_orchard()
+  for (along, heading) in [
+    (5, "1 avenue found"), (4, "No avenues yet"), (1_999_999_999, "No avenues yet"),
+  ] {
+    tab.store(:local, "notebook", `{"avenues":[{"across":2,"along":` + "{along}" + `}]}`)
+    tab.reload()
+    expect tab.is_visible(heading)
+  }
+}
