@@ -26,19 +26,29 @@ pub fn paint_lanes(
   sunlight.add_color_stop(1, "rgb(240 225 110 / 0.16)")
   pen.fill_style = sunlight
   for opening in openings {
-    lit = brightness(camera, opening)
-    if lit < 0.02 { continue }
-    x = frame.x(opening.side)
-    reach = lane_width(camera, opening) * (frame.height - frame.horizon()) / eye_height
-    pen.global_alpha = lit
-    pen.begin_path()
-    pen.move_to(x, frame.horizon())
-    pen.line_to(x + reach, frame.height)
-    pen.line_to(x - reach, frame.height)
-    pen.fill()
+    if brightness(camera, opening) >= 0.02 { paint_lanes_of(pen, frame, camera, opening) }
   }
 
   pen.global_alpha = 1
+}
+
+// On a spot, the lanes on both sides of her are lit. As she moves, the light passes to the next.
+fn paint_lanes_of(pen: CanvasRenderingContext2D, frame: Frame, camera: Camera, opening: Opening) {
+  way = opening.avenue
+  lanes_aside = camera.drift_east * F64(way.north) - camera.drift_north * F64(way.east)
+
+  // On a whole pixel, the two lanes meet without a seam.
+  x = frame.x(opening.side).round()
+  width = lane_width(camera, opening) * (frame.height - frame.horizon()) / eye_height
+  for lane in -1..=1 {
+    left = F64(lane) - lanes_aside.floor_mod(1.0)
+    pen.global_alpha = brightness(camera, opening) * (1.5 - (left + 0.5).abs()).clamp(0.0, 1.0)
+    pen.begin_path()
+    pen.move_to(x, frame.horizon())
+    pen.line_to(x + left * width, frame.height)
+    pen.line_to(x + (left + 1.0) * width, frame.height)
+    pen.fill()
+  }
 }
 
 // The glare at the far end, which spills over the distant trunks.
