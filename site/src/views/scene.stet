@@ -6,6 +6,7 @@ import ../paint/picture { Picture }
 import ../paint/sprites { Sprites }
 import ../paint/surface
 import ../state/visit
+import ./signs { Signs }
 
 // A flick carries on as far as it would have gone in this many milliseconds.
 const coasting_time = 110.0
@@ -41,9 +42,17 @@ fn drag(event: PointerEvent) {
 }
 
 fn lift(event: PointerEvent) {
-  @pointers.lift(event)
+  if @pointers.lift(event) { return tap(@size.side_at(event.x)) }
   (speed, _) = @flick.speed(event.time_stamp) else (0.0, 0.0)
   release(-speed * coasting_time / @size.focal())
+}
+
+// A nearer tree is a larger target.
+fn tap(side: F64) {
+  eye = visit.eye
+  nearest = eye.openings(@size.spread())
+    .min_by(opening => (opening.side - side).abs() * eye.depth_of(opening.avenue))
+  if nearest is some(opening) { visit.look(gaze => gaze.face(opening.avenue)) }
 }
 
 fn cancel(event: PointerEvent) {
@@ -74,5 +83,6 @@ pub view Scene() {
       on.pointerup={lift(event)}
       on.pointercancel={cancel(event)}
     ></canvas>
+    <Signs frame={@size}/>
   </div>
 }

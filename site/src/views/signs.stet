@@ -1,0 +1,80 @@
+// The signs that stand at the feet of trees. Pressing one turns the visitor to face it.
+import ../motion/camera { Place }
+import ../paint/frame { Frame }
+import ../paint/trees
+import ../rules/avenue { Avenue }
+import ../state/notebook
+import ../state/visit
+
+type Kind = charted | uncharted | offsets
+
+data Sign { key label: Text, text: Text, kind: Kind, way: Avenue, place: Place }
+
+// One for the first tree of each open avenue, from the nearest.
+fn avenue_signs(spread: F64) -> List<Sign> {
+  var signs = List<Sign>()
+  for opening in visit.eye.openings(spread) {
+    way = opening.avenue
+    name = way.fraction()
+    is_charted = notebook.charted.has(name)
+    signs.push(Sign {
+      label: "Face {name.name()} {way.compass_point()}",
+      text: if is_charted { name.name() } else { "?" },
+      kind: if is_charted { :charted } else { :uncharted },
+      way,
+      place: visit.eye.place_of(way.east, way.north) else continue,
+    })
+  }
+
+  signs.sorted_by(sign => sign.place.depth)
+}
+
+// One for each of the first few trees in the line that she's leaning to see.
+fn line_signs(way: Avenue) -> List<Sign> {
+  [1, 2, 3, 4].filter_map(nth => {
+    text = way.fraction().tree(nth)
+    place = try visit.eye.place_of(nth * way.east, nth * way.north)
+    Sign { label: "Face the tree at {text}", text, kind: :offsets, way, place }
+  })
+}
+
+fn wanted_signs(spread: F64) -> List<Sign> {
+  if not visit.has_arrived { return [] }
+  if visit.is_leaning and visit.faced is some(way) { return line_signs(way) }
+  avenue_signs(spread)
+}
+
+fn Sign.x(self, frame: Frame) -> F64 { frame.x(@place.side) }
+
+fn Sign.y(self, frame: Frame) -> F64 { frame.y(trees.held_back(@place, visit.eye.zoom).depth) }
+
+fn Sign.covers(self, other: Sign, frame: Frame) -> Bool {
+  half_widths = 16.0 + 3.5 * F64(@text.size + other.text.size)
+  (@x(frame) - other.x(frame)).abs() < half_widths and (@y(frame) - other.y(frame)).abs() < 20.0
+}
+
+// Where two signs would overlap, the earlier one stays.
+fn spaced_out(signs: [Sign], frame: Frame) -> List<Sign> {
+  var kept = List<Sign>()
+  for sign in signs {
+    is_in_view = sign.place.side.abs() <= frame.spread()
+    if is_in_view and not kept.any(other => other.covers(sign, frame)) { kept.push(sign) }
+  }
+
+  kept.sorted_by(sign => sign.place.side)
+}
+
+pub view Signs(frame: Frame) {
+  for sign in spaced_out(wanted_signs(frame.spread()), frame) {
+    <button
+      class="plain sign sign-{sign.kind.name}"
+      aria-label={sign.label}
+      aria-current={sign.kind == :charted and visit.faced == sign.way}
+      style.left="{sign.x(frame)}px"
+      style.top="{sign.y(frame)}px"
+      on.click={visit.look(gaze => gaze.face(sign.way))}
+    >
+      {sign.text}
+    </button>
+  }
+}

@@ -1,0 +1,29 @@
+import test_tabs
+import ../helpers { open_orchard, orchard, rest, text_of, x_of }
+
+with test_tabs
+
+test "a sign stands under its tree, and shows a name once its avenue is found" {
+  tab = open_orchard()
+  sign = tab.bounding_box("Face 1/2 north-east")
+
+  // The tree is 0.4636 radians from north, and she starts at 0.12.
+  expect (sign.x + sign.width / 2.0).is_near(x_of(tab, 0.358), 1.0)
+  expect tab.texts("Face 1/2 north-east") == ["?"]
+  tab.click("Face 1/2 north-east")
+  rest()
+  expect text_of(tab, ".sign-charted") == "1/2"
+
+  tab.press("l")
+  rest()
+  expect text_of(tab, ".sign") == "(1, 2) | (2, 4) | (3, 6)"
+}
+
+test "a tap on a tree turns her to its avenue" {
+  tab = open_orchard()
+  tab.point_at(orchard, x_of(tab, 0.37), 300.0)
+  tab.pointer_down()
+  tab.pointer_up()
+  rest()
+  expect text_of(tab, "#avenue") == "1/2"
+}
