@@ -2,9 +2,9 @@
 import widgets/shortcuts
 import widgets/tooltips
 import ./views/caption { Caption }
-import ./views/chart_panel { ChartPanel }
 import ./views/commands
 import ./views/scene { Scene }
+import ./views/side_panel { SidePanel }
 import ./views/toolbar { Toolbar }
 
 var keys = shortcuts.Listener()
@@ -19,10 +19,7 @@ view Page() {
       <Toolbar/>
       <Caption/>
     </div>
-    <aside class="stack">
-      <h1>"The Endless Almond Orchard"</h1>
-      <ChartPanel/>
-    </aside>
+    <SidePanel/>
     <tooltips.Tooltips/>
   </main>
 }

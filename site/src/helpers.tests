@@ -1,4 +1,4 @@
-import test_tabs { BrowserTab, css, open_tab, wait }
+import test_tabs { BrowserTab, TestColor, css, open_tab, wait }
 
 pub const orchard = css("#orchard")
 
@@ -26,6 +26,31 @@ pub fn drag_round(tab: BrowserTab, angle: F64) {
   tab.pointer_down()
   tab.point_at(orchard, x_of(tab, 0.0), 200.0)
   wait(500ms)
+  tab.pointer_up()
+  rest()
+}
+
+pub fn open_map() -> BrowserTab {
+  tab = open_orchard()
+  tab.click("Map and challenge")
+  tab
+}
+
+// The map is 13 rows square, and a challenge starts in the middle of its third row from the bottom.
+fn map_point(tab: BrowserTab, east: Int, north: Int) -> (F64, F64) {
+  row = tab.bounding_box(css("#map")).width / 13.0
+  ((6.5 + F64(east)) * row, (10.5 - F64(north)) * row)
+}
+
+pub fn map_color(tab: BrowserTab, east: Int, north: Int, nudge: F64 = 0.0) -> TestColor {
+  (x, y) = map_point(tab, east, north)
+  tab.color_at(css("#map"), x + nudge, y)
+}
+
+pub fn pick_on_map(tab: BrowserTab, east: Int, north: Int) {
+  (x, y) = map_point(tab, east, north)
+  tab.point_at(css("#map"), x, y)
+  tab.pointer_down()
   tab.pointer_up()
   rest()
 }

@@ -1,0 +1,80 @@
+// The orchard from above, with north at the top.
+import browser
+import math { pi, tau }
+import ../motion/camera { Camera }
+import ../rules/planner { plot_reach }
+import ../rules/sight { Spot }
+
+const rows_shown = F64(2 * plot_reach + 1)
+const grass = "#4c7c52"
+const shade = "#2c5540"
+const white = "#fffaf0"
+const gold = "#ffd75e"
+
+pub data Plan { middle: Spot, standing: Spot, eye: Camera }
+
+// The map stays on its plot while she does, and otherwise moves just enough to keep her on it.
+pub fn middle_for(plot_middle: Spot, standing: Spot) -> Spot {
+  Spot {
+    east: follow(plot_middle.east, standing.east),
+    north: follow(plot_middle.north, standing.north),
+  }
+}
+
+fn follow(middle: Int, position: Int) -> Int {
+  middle.clamp(position - plot_reach, position + plot_reach)
+}
+
+// The spot at a point that's given as shares of the map's width and height.
+pub fn Plan.spot_at(self, x: F64, y: F64) -> Spot? { @middle.moved(row_at(x), -row_at(y)) }
+
+fn row_at(share: F64) -> Int {
+  ((share - 0.5) * rows_shown).round().to_int_clamped(-plot_reach, plot_reach)
+}
+
+// The pen counts in rows from the middle of the map.
+fn Plan.point(self, spot: Spot) -> (F64, F64) {
+  (F64(spot.east - @middle.east), F64(@middle.north - spot.north))
+}
+
+pub fn Plan.paint(self, pen: CanvasRenderingContext2D, width: F64) {
+  pen.fill_style = grass
+  pen.fill_rect(0, 0, width + 1.0, width + 1.0)
+  pen.translate(width / 2.0, width / 2.0)
+  pen.scale(width / rows_shown, width / rows_shown)
+
+  for tree in planner.square(@middle, plot_reach) {
+    is_visible = sight.is_visible(@standing, tree)
+    dot(
+      pen,
+      @point(tree),
+      if is_visible { 0.17 } else { 0.14 },
+      if is_visible { white } else { shade },
+    )
+  }
+
+  @paint_visitor(pen)
+}
+
+fn Plan.paint_visitor(self, pen: CanvasRenderingContext2D) {
+  (spot_x, spot_y) = @point(@eye.spot)
+  (x, y) = (spot_x + @eye.drift_east, spot_y - @eye.drift_north)
+  beam = pen.create_radial_gradient(x, y, 0, x, y, 7)
+  beam.add_color_stop(0, "rgb(255 226 130 / 0.5)")
+  beam.add_color_stop(1, "rgb(255 226 130 / 0)")
+  half_angle = max((0.55 / @eye.zoom).atan(), 0.015)
+  pen.fill_style = beam
+  pen.begin_path()
+  pen.move_to(x, y)
+  pen.arc(x, y, 7, @eye.heading - pi / 2.0 - half_angle, @eye.heading - pi / 2.0 + half_angle)
+  pen.fill()
+  dot(pen, (x, y), 0.38, "#4b3435")
+  dot(pen, (x, y), 0.29, gold)
+}
+
+fn dot(pen: CanvasRenderingContext2D, at: (F64, F64), radius: F64, color: Str) {
+  pen.fill_style = color
+  pen.begin_path()
+  pen.arc(at.0, at.1, radius, 0, tau)
+  pen.fill()
+}

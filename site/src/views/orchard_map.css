@@ -1,0 +1,17 @@
+figure { width: min(100%, max(17rem, 100dvh - 27rem)); margin: 0 auto }
+canvas { display: block; width: 100%; aspect-ratio: 1; border-radius: 0.7rem; cursor: pointer }
+figcaption { display: flex; justify-content: space-evenly; margin-top: 0.3rem; font-size: 0.75rem }
+
+.key::before {
+  display: inline-block;
+  width: 0.65rem;
+  height: 0.65rem;
+  margin-inline-end: 0.3rem;
+  border: 1px solid var(--bark);
+  border-radius: 50%;
+  content: "";
+}
+
+.you::before { background: #ffd75e }
+.seen::before { background: var(--paper) }
+.unseen::before { background: #2c5540 }

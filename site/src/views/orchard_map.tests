@@ -1,0 +1,37 @@
+import test_tabs { BrowserTab }
+import ../helpers { map_color, open_map, pick_on_map, rest, text_of }
+
+with test_tabs
+
+// One row of the map, with o for a visible tree and . for a hidden one.
+fn map_row(tab: BrowserTab, north: Int) -> Text {
+  var row = ""
+  for east in -6..=6 {
+    row.add(if map_color(tab, east, north).r > 200 { "o" } else { "." })
+  }
+
+  row
+}
+
+test "the map shows which trees are hidden from wherever she walks" {
+  tab = open_map()
+  expect map_row(tab, 10) == "...o.o.o.o..."
+  pick_on_map(tab, 2, 1)
+  expect text_of(tab, "#position") == "2 east, 1 north"
+  expect map_row(tab, 10) == "oo.oo.oo.oo.o"
+}
+
+test "the map follows her when she walks off its edge" {
+  tab = open_map()
+  for _ in 0..8 { tab.press("d") }
+  rest()
+  pick_on_map(tab, 0, 0)
+  expect text_of(tab, "#position") == "2 east, 0 north"
+}
+
+test "an arrow that changes the tab doesn't turn her too" {
+  tab = open_map()
+  tab.press("left")
+  rest()
+  expect tab.is_visible("No avenues yet") and text_of(tab, "#bearing") == "7°"
+}
