@@ -9,9 +9,12 @@ const rows_shown = F64(2 * plot_reach + 1)
 const grass = "#4c7c52"
 const shade = "#2c5540"
 const white = "#fffaf0"
+const pink = "#c2356f"
+const pale_pink = "#ffbcd4"
+const bark = "#4b3435"
 const gold = "#ffd75e"
 
-pub data Plan { middle: Spot, standing: Spot, eye: Camera }
+pub data Plan { middle: Spot, standing: Spot, eye: Camera, blossoming: List<Spot> }
 
 // The map stays on its plot while she does, and otherwise moves just enough to keep her on it.
 pub fn middle_for(plot_middle: Spot, standing: Spot) -> Spot {
@@ -43,6 +46,7 @@ pub fn Plan.paint(self, pen: CanvasRenderingContext2D, width: F64) {
   pen.translate(width / 2.0, width / 2.0)
   pen.scale(width / rows_shown, width / rows_shown)
 
+  @paint_beam(pen)
   for tree in planner.square(@middle, plot_reach) {
     is_visible = sight.is_visible(@standing, tree)
     dot(
@@ -53,12 +57,46 @@ pub fn Plan.paint(self, pen: CanvasRenderingContext2D, width: F64) {
     )
   }
 
-  @paint_visitor(pen)
+  for tree in @blossoming { @paint_sight_line(pen, tree) }
+  for i, tree in @blossoming { @paint_blossom(pen, tree, planner.letters[i]) }
+  dot(pen, @eye_point(), 0.38, bark)
+  dot(pen, @eye_point(), 0.29, gold)
 }
 
-fn Plan.paint_visitor(self, pen: CanvasRenderingContext2D) {
-  (spot_x, spot_y) = @point(@eye.spot)
-  (x, y) = (spot_x + @eye.drift_east, spot_y - @eye.drift_north)
+// The line is broken beyond a tree that's in the way.
+fn Plan.paint_sight_line(self, pen: CanvasRenderingContext2D, tree: Spot) {
+  front =
+    sight.blocker(@standing, tree) else return line(pen, @point(@standing), @point(tree), gold, [])
+  line(pen, @point(@standing), @point(front), pale_pink, [])
+  line(pen, @point(front), @point(tree), pale_pink, [0.07, 0.14])
+  dot(pen, @point(front), 0.28, pink)
+  dot(pen, @point(front), 0.17, white)
+}
+
+fn Plan.paint_blossom(self, pen: CanvasRenderingContext2D, tree: Spot, letter: Str) {
+  (x, y) = @point(tree)
+  is_visible = sight.is_visible(@standing, tree)
+  dot(pen, (x, y), 0.45, if is_visible { white } else { pale_pink })
+  dot(pen, (x, y), 0.39, if is_visible { pink } else { shade })
+
+  // Browsers won't set type that's less than a unit high.
+  pen.save()
+  pen.translate(x, y)
+  pen.scale(0.03, 0.03)
+  pen.font = "bold 16px system-ui, sans-serif"
+  pen.text_align = :center
+  pen.fill_style = white
+  pen.fill_text(letter, 0, 5.5)
+  pen.restore()
+}
+
+fn Plan.eye_point(self) -> (F64, F64) {
+  (x, y) = @point(@eye.spot)
+  (x + @eye.drift_east, y - @eye.drift_north)
+}
+
+fn Plan.paint_beam(self, pen: CanvasRenderingContext2D) {
+  (x, y) = @eye_point()
   beam = pen.create_radial_gradient(x, y, 0, x, y, 7)
   beam.add_color_stop(0, "rgb(255 226 130 / 0.5)")
   beam.add_color_stop(1, "rgb(255 226 130 / 0)")
@@ -68,8 +106,6 @@ fn Plan.paint_visitor(self, pen: CanvasRenderingContext2D) {
   pen.move_to(x, y)
   pen.arc(x, y, 7, @eye.heading - pi / 2.0 - half_angle, @eye.heading - pi / 2.0 + half_angle)
   pen.fill()
-  dot(pen, (x, y), 0.38, "#4b3435")
-  dot(pen, (x, y), 0.29, gold)
 }
 
 fn dot(pen: CanvasRenderingContext2D, at: (F64, F64), radius: F64, color: Str) {
@@ -77,4 +113,20 @@ fn dot(pen: CanvasRenderingContext2D, at: (F64, F64), radius: F64, color: Str) {
   pen.begin_path()
   pen.arc(at.0, at.1, radius, 0, tau)
   pen.fill()
+}
+
+fn line(
+  pen: CanvasRenderingContext2D,
+  from: (F64, F64),
+  to: (F64, F64),
+  color: Str,
+  dashes: [F64],
+) {
+  pen.stroke_style = color
+  pen.line_width = 0.06
+  pen.set_line_dash(dashes)
+  pen.begin_path()
+  pen.move_to(from.0, from.1)
+  pen.line_to(to.0, to.1)
+  pen.stroke()
 }

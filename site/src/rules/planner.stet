@@ -5,7 +5,9 @@ import ./sight { Spot, gate, is_visible }
 
 // A challenge's plot reaches this many rows each way from its middle.
 pub const plot_reach = 6
-pub const most_trees = 8
+
+// What the trees are called, from west to east.
+pub const letters = ["A", "B", "C", "D", "E", "F", "G", "H"]
 
 // The plot lies a little north of the start, so that its trees are in front of the visitor.
 pub fn plot_middle(start: Spot) -> Spot { start.moved(0, 4) else start }
@@ -27,7 +29,7 @@ fn propose(number: Int, start: Spot, plot: [Spot], edit rng: random.Rng) -> List
   difficulty = number.clamp(1, 12)
   var free = square(plot_middle(start), plot_reach - 1).filter(tree => is_ahead(start, tree))
   var answers: List<Spot> = plot, trees = List<Spot>()
-  for _ in 0..min(2 + difficulty, most_trees) {
+  for _ in 0..min(2 + difficulty, letters.size) {
     candidates = rng.sample(free, 2 + difficulty)
     tree = candidates.min_by(candidate => ease(start, answers, candidate)) else break
     answers.retain(spot => is_visible(spot, tree))

@@ -1,4 +1,5 @@
 // Which trees can be seen from a planting spot. There's a tree on every spot but the visitor's own.
+import json { Json }
 import ./factors { are_coprime, lowest_terms, share_no_factor }
 
 // Nobody can walk this far, and it keeps sums on positions from overflowing.
@@ -8,6 +9,7 @@ pub type Coordinate = Int where -farthest <= it <= farthest
 
 // A planting spot, counted in rows from where the visitor first stood.
 pub data Spot { east: Coordinate, north: Coordinate }
+pub Spot is Json
 
 pub const gate = Spot { east: 0, north: 0 }
 

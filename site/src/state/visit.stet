@@ -1,12 +1,15 @@
 // Where the visitor is and what she's looking at.
+import storage
 import ../motion/gaze { Gaze }
 import ../motion/visitor { Visitor }
 import ../rules/sight { Spot, gate }
 
 // She begins between two avenues, so that the first one is hers to find.
-const first_heading = 0.12
+pub const first_heading = 0.12
 
-var her = Visitor(gate, first_heading)
+live saved_spot = storage.slot("spot", gate)
+
+var her = Visitor(@saved_spot.value, first_heading)
 
 pub live eye = @her.eye()
 pub live sight_line = @her.gaze
@@ -24,7 +27,10 @@ pub fn look(change: fn(edit Gaze)) { @her.look(change) }
 
 pub fn toggle_lean() { @her.toggle_lean() }
 
-pub fn walk_to(destination: Spot) { @her.walk_to(destination) }
+pub fn walk_to(destination: Spot) {
+  @her.walk_to(destination)
+  @saved_spot.set(destination)
+}
 
 pub fn step(east: Int, north: Int) { walk_to(@spot.moved(east, north) else return) }
 

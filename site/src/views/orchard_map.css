@@ -1,4 +1,4 @@
-figure { width: min(100%, max(17rem, 100dvh - 27rem)); margin: 0 auto }
+figure { width: min(100%, max(17rem, 100dvh - 28.5rem)); margin: 0 auto }
 canvas { display: block; width: 100%; aspect-ratio: 1; border-radius: 0.7rem; cursor: pointer }
 figcaption { display: flex; justify-content: space-evenly; margin-top: 0.3rem; font-size: 0.75rem }
 

@@ -4,15 +4,16 @@ import ../paint/frame { Frame }
 import ../paint/plan { Plan }
 import ../paint/surface
 import ../rules/planner
-import ../rules/sight { gate }
+import ../state/quest
 import ../state/visit
 
 var size = Frame { width: 0.0, height: 0.0 }
 
 live shown = Plan {
-  middle: plan.middle_for(planner.plot_middle(gate), visit.spot),
+  middle: plan.middle_for(planner.plot_middle(quest.current.start), visit.spot),
   standing: visit.spot,
   eye: visit.eye,
+  blossoming: quest.current.trees,
 }
 
 fn keep_painted(canvas: HTMLCanvasElement) {

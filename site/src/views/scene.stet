@@ -5,6 +5,7 @@ import ../paint/frame { Frame }
 import ../paint/picture { Picture }
 import ../paint/sprites { Sprites }
 import ../paint/surface
+import ../state/quest
 import ../state/visit
 import ./signs { Signs }
 
@@ -15,7 +16,7 @@ var size = Frame { width: 0.0, height: 0.0 }
 var pointers = gestures.Pointers.new()
 var flick = gestures.Flick.new()
 
-live scenery = Picture { frame: @size, camera: visit.eye, blossoming: [] }
+live scenery = Picture { frame: @size, camera: visit.eye, blossoming: quest.current.trees }
 
 fn keep_painted(canvas: HTMLCanvasElement) {
   stamps = Sprites()

@@ -1,7 +1,7 @@
 // The page's title, and the tabs for the chart and the challenge.
 import widgets/tabs
+import ./challenge_panel { ChallengePanel }
 import ./chart_panel { ChartPanel }
-import ./orchard_map { OrchardMap }
 
 table Tab   | label: Str {
   chart     | "Your avenues"
@@ -25,7 +25,7 @@ pub view SidePanel() {
     <tabs.Panel id="panel">
       match @selected {
         :chart => <ChartPanel/>
-        :challenge => <OrchardMap/>
+        :challenge => <ChallengePanel/>
       }
     </tabs.Panel>
   </aside>

@@ -1,0 +1,53 @@
+// The challenge that the visitor is on, which the browser keeps for her next visit.
+import json { Json }
+import storage
+import ../rules/planner
+import ../rules/sight { Spot, gate }
+import ./visit
+
+pub type Outcome = open | solved | shown
+pub Outcome is Json
+
+// The trees aren't saved. They're planned again, so even a saved challenge has had its answer
+// found.
+data Progress {
+  number: u32 = 1,
+  start: Spot = gate,
+  outcome: Outcome = :open,
+  solved_before: u32 = 0,
+} where solved_before < number
+
+Progress is Json
+
+live saved = storage.slot("challenge", Progress {})
+live start = @saved.value.start
+
+pub live number = @saved.value.number
+pub live outcome = @saved.value.outcome
+pub live solved_count = @saved.value.solved_before + (if @outcome == :solved { 1 } else { 0 })
+pub live current = planner.numbered(@number, @start)
+
+// A challenge ends only once, so walking to an answer that she was shown doesn't solve it.
+fn end(how: Outcome) {
+  if @outcome == :open { @saved.set(Progress { ..@saved.value, outcome: how }) }
+}
+
+task check_where_she_stops {
+  run while visit.has_arrived
+  restart on visit.spot
+
+  if @current.is_solved_at(visit.spot) { end(:solved) }
+}
+
+pub fn show_answer() {
+  end(:shown)
+  visit.walk_to(@current.answer)
+}
+
+pub fn begin_next() {
+  if @outcome == :open { return }
+  @saved.set(Progress { number: @number + 1, start: visit.spot, solved_before: @solved_count })
+
+  // The new trees are to the north.
+  visit.look(gaze => gaze.aim(visit.first_heading, 1.0))
+}

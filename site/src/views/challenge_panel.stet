@@ -1,0 +1,77 @@
+// The challenge: what it asks, the map, and how each blossoming tree looks from where she stands.
+import ../rules/avenue { Avenue }
+import ../rules/planner
+import ../rules/sight { Spot }
+import ../state/quest
+import ../state/visit
+import ./orchard_map { OrchardMap }
+
+live trees = quest.current.trees
+live visible_count = @trees.count(tree => sight.is_visible(visit.spot, tree))
+
+pub view ChallengePanel() {
+  <section class="stack" tabindex="-1">
+    <hgroup>
+      <div class="row">
+        <h2>"Challenge {quest.number}"</h2>
+        <span id="solved" class="badge end">"{quest.solved_count} solved"</span>
+      </div>
+      <p id="task" aria-live="polite">
+        match quest.outcome {
+          :open => "Find a spot from which all {@trees.size} pink trees are visible. Pick a spot on the map to walk there."
+          :solved => <strong>
+            "You found a spot where no trunk hides any of the {@trees.size} pink trees!"
+          </strong>
+          :shown => "You were shown a spot for this one. The next is yours to find."
+        }
+      </p>
+    </hgroup>
+    <OrchardMap/>
+    <div class="row">
+      <strong id="in-sight" role="status">"{@visible_count} of {@trees.size} visible"</strong>
+      if quest.outcome == :open {
+        <button class="small" on.click={quest.show_answer()}>"Show me"</button>
+        <button
+          class="small"
+          disabled={visit.spot == quest.current.start}
+          on.click={visit.walk_to(quest.current.start)}
+        >
+          "Back to the start"
+        </button>
+      } else {
+        <button class="small primary" on.click={quest.begin_next()}>"Next challenge"</button>
+      }
+    </div>
+    <ul>
+      for i, tree in @trees key i { <TreeRow letter={planner.letters[i]} tree={tree}/> }
+    </ul>
+  </section>
+}
+
+table verdict(shared_factor: Int) -> Text {
+  0    => "You're in its place"
+  1    => "Visible"
+  else => "Hidden: factor of {shared_factor}"
+}
+
+fn face(tree: Spot) {
+  way = Avenue.toward(tree.east - visit.spot.east, tree.north - visit.spot.north)
+  visit.look(gaze => gaze.face(way))
+}
+
+view TreeRow(letter: Str, tree: Spot) {
+  <li>
+    <button
+      class="plain"
+      class.seen={sight.is_visible(visit.spot, tree)}
+      disabled={tree == visit.spot}
+      on.click={face(tree)}
+    >
+      <b>{letter}</b>
+      <span>
+        {visit.spot.directions_to(tree)}
+        <small>{verdict(sight.shared_factor(visit.spot, tree))}</small>
+      </span>
+    </button>
+  </li>
+}

@@ -1,0 +1,71 @@
+// The first challenge's trees are 3 west and 3 north, 4 east and 7 north, and 5 east and 7 north.
+import test_tabs { css, wait }
+import ../helpers { open_map, pick_on_map, rest, text_of }
+
+with test_tabs
+
+test "the list says where each tree is, and why it's hidden" {
+  tab = open_map()
+  expect tab.texts(css("li")) == [
+    "A 3 west, 3 north Hidden: factor of 3",
+    "B 4 east, 7 north Visible",
+    "C 5 east, 7 north Visible",
+  ]
+  expect text_of(tab, "#in-sight") == "2 of 3 visible"
+
+  pick_on_map(tab, 5, 7)
+  expect tab.texts(css("li")) == [
+    "A 8 west, 4 south Hidden: factor of 4",
+    "B 1 west, 0 north Visible",
+    "C 0 east, 0 north You're in its place",
+  ]
+  expect text_of(tab, "#in-sight") == "1 of 3 visible" and text_of(tab, "#solved") == "0 solved"
+
+  tab.click(css("li:first-child button"))
+  rest()
+  expect text_of(tab, "#avenue") == "2/1" and text_of(tab, "#bearing") == "243°"
+  tab.click("Back to the start")
+  expect text_of(tab, "#position") == "At the gate"
+}
+
+test "any spot that sees every tree solves it, just once, and the next starts from there" {
+  tab = open_map()
+  pick_on_map(tab, -2, 2)
+  expect text_of(tab, "#in-sight") == "3 of 3 visible" and text_of(tab, "#solved") == "1 solved"
+  pick_on_map(tab, -1, 0)
+  tab.double_click("Next challenge")
+
+  tab.reload()
+  tab.click("Map and challenge")
+  expect tab.is_visible("Challenge 2") and tab.count(css("li")) == 4 and tab.is_visible("Show me")
+  expect text_of(tab, "#solved") == "1 solved" and text_of(tab, "#position") == "1 west, 0 north"
+  expect tab.is_disabled("Back to the start")
+}
+
+test "walking through an answer doesn't solve it" {
+  tab = open_map()
+  tab.press("a")
+  wait(300ms)
+  tab.press("a")
+  rest()
+  expect text_of(tab, "#in-sight") == "2 of 3 visible" and text_of(tab, "#solved") == "0 solved"
+}
+
+test "she can be shown an answer, which doesn't count as solving it" {
+  tab = open_map()
+  tab.double_click("Show me")
+  rest()
+  expect text_of(tab, "#in-sight") == "3 of 3 visible" and text_of(tab, "#solved") == "0 solved"
+  tab.click("Next challenge")
+  expect tab.is_visible("Challenge 2") and text_of(tab, "#solved") == "0 solved"
+}
+
+test "two tabs that solve it together count it once" {
+  (first, second) = (open_map(), open_map())
+  first.press("a")
+  second.press("a")
+  rest()
+  first.click("Next challenge")
+  rest()
+  expect second.is_visible("Challenge 2") and text_of(second, "#solved") == "1 solved"
+}
