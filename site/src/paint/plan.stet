@@ -14,7 +14,13 @@ const pale_pink = "#ffbcd4"
 const bark = "#4b3435"
 const gold = "#ffd75e"
 
-pub data Plan { middle: Spot, standing: Spot, eye: Camera, blossoming: List<Spot> }
+pub data Plan {
+  middle: Spot,
+  standing: Spot,
+  eye: Camera,
+  blossoming: List<Spot>,
+  ruled_out: List<Spot>,
+}
 
 // The map stays on its plot while she does, and otherwise moves just enough to keep her on it.
 pub fn middle_for(plot_middle: Spot, standing: Spot) -> Spot {
@@ -57,6 +63,7 @@ pub fn Plan.paint(self, pen: CanvasRenderingContext2D, width: F64) {
     )
   }
 
+  for spot in @ruled_out { darken(pen, @point(spot)) }
   for tree in @blossoming { @paint_sight_line(pen, tree) }
   for i, tree in @blossoming { @paint_blossom(pen, tree, planner.letters[i]) }
   dot(pen, @eye_point(), 0.38, bark)
@@ -129,4 +136,10 @@ fn line(
   pen.move_to(from.0, from.1)
   pen.line_to(to.0, to.1)
   pen.stroke()
+}
+
+fn darken(pen: CanvasRenderingContext2D, at: (F64, F64)) {
+  (x, y) = at
+  pen.fill_style = "rgb(22 45 38 / 0.62)"
+  pen.fill_rect(x - 0.5, y - 0.5, 1, 1)
 }

@@ -5,6 +5,9 @@ import ../rules/planner
 import ../rules/sight { Spot, gate }
 import ./visit
 
+// Each hint rules out the spots that one more of these factors spoils.
+const hint_factors = [2, 3, 5]
+
 pub type Outcome = open | solved | shown
 pub Outcome is Json
 
@@ -26,6 +29,18 @@ pub live number = @saved.value.number
 pub live outcome = @saved.value.outcome
 pub live solved_count = @saved.value.solved_before + (if @outcome == :solved { 1 } else { 0 })
 pub live current = planner.numbered(@number, @start)
+
+// How many hints she has asked for, by the challenge's number.
+var hint_counts = Map<u32, Int>()
+
+pub live hints: List<Int> = hint_factors[..(@hint_counts.get(@number) else 0)]
+pub live has_more_hints = @hints.size < hint_factors.size
+
+pub fn take_hint() {
+  if @has_more_hints { @hint_counts.get_or_insert(@number, 0) += 1 }
+}
+
+pub fn is_ruled_out(spot: Spot) -> Bool { @hints.any(factor => @current.rules_out(spot, factor)) }
 
 // A challenge ends only once, so walking to an answer that she was shown doesn't solve it.
 fn end(how: Outcome) {

@@ -18,6 +18,7 @@ pub view ChallengePanel() {
       </div>
       <p id="task" aria-live="polite">
         match quest.outcome {
+          :open if not quest.hints.is_empty() => "{hint_text()}"
           :open => "Find a spot from which all {@trees.size} pink trees are visible. Pick a spot on the map to walk there."
           :solved => <strong>
             "You found a spot where no trunk hides any of the {@trees.size} pink trees!"
@@ -30,13 +31,16 @@ pub view ChallengePanel() {
     <div class="row">
       <strong id="in-sight" role="status">"{@visible_count} of {@trees.size} visible"</strong>
       if quest.outcome == :open {
+        <button class="small" disabled={not quest.has_more_hints} on.click={quest.take_hint()}>
+          "Hint"
+        </button>
         <button class="small" on.click={quest.show_answer()}>"Show me"</button>
         <button
           class="small"
           disabled={visit.spot == quest.current.start}
           on.click={visit.walk_to(quest.current.start)}
         >
-          "Back to the start"
+          "Back to start"
         </button>
       } else {
         <button class="small primary" on.click={quest.begin_next()}>"Next challenge"</button>
@@ -46,6 +50,11 @@ pub view ChallengePanel() {
       for i, tree in @trees key i { <TreeRow letter={planner.letters[i]} tree={tree}/> }
     </ul>
   </section>
+}
+
+fn hint_text() -> Text {
+  factors = quest.hints.map(factor => "{factor}").join(" or ")
+  "Skip the dark squares. From each, some pink tree's two offsets share a factor of {factors}."
 }
 
 table verdict(shared_factor: Int) -> Text {

@@ -1,6 +1,6 @@
 // The first challenge's trees are 3 west and 3 north, 4 east and 7 north, and 5 east and 7 north.
 import test_tabs { css, wait }
-import ../helpers { open_map, pick_on_map, rest, text_of }
+import ../helpers { map_color, open_map, pick_on_map, rest, text_of }
 
 with test_tabs
 
@@ -24,7 +24,7 @@ test "the list says where each tree is, and why it's hidden" {
   tab.click(css("li:first-child button"))
   rest()
   expect text_of(tab, "#avenue") == "2/1" and text_of(tab, "#bearing") == "243°"
-  tab.click("Back to the start")
+  tab.click("Back to start")
   expect text_of(tab, "#position") == "At the gate"
 }
 
@@ -39,7 +39,7 @@ test "any spot that sees every tree solves it, just once, and the next starts fr
   tab.click("Map and challenge")
   expect tab.is_visible("Challenge 2") and tab.count(css("li")) == 4 and tab.is_visible("Show me")
   expect text_of(tab, "#solved") == "1 solved" and text_of(tab, "#position") == "1 west, 0 north"
-  expect tab.is_disabled("Back to the start")
+  expect tab.is_disabled("Back to start")
 }
 
 test "walking through an answer doesn't solve it" {
@@ -68,4 +68,21 @@ test "two tabs that solve it together count it once" {
   first.click("Next challenge")
   rest()
   expect second.is_visible("Challenge 2") and text_of(second, "#solved") == "1 solved"
+}
+
+test "each hint darkens the spots that one more factor spoils, until the next challenge" {
+  tab = open_map()
+
+  // A is 4 west and 2 north of (1, 1), and 6 west and 3 north of (3, 0). (-1, 0) is an answer.
+  spots = [(1, 1), (3, 0), (-1, 0)]
+  for expected in [[true, false, false], [true, true, false], [true, true, false]] {
+    tab.click("Hint")
+    expect spots.map(((east, north)) => map_color(tab, east, north, nudge: 9.0).g < 110) == expected
+  }
+
+  expect tab.is_disabled("Hint") and text_of(tab, "#task").ends_with("a factor of 2 or 3 or 5.")
+  pick_on_map(tab, -1, 0)
+  tab.click("Next challenge")
+  expect tab.is_enabled("Hint")
+    and text_of(tab, "#task").starts_with("Find a spot from which all 4")
 }

@@ -9,11 +9,17 @@ import ../state/visit
 
 var size = Frame { width: 0.0, height: 0.0 }
 
+live middle = plan.middle_for(planner.plot_middle(quest.current.start), visit.spot)
+
+live ruled_out =
+  planner.square(@middle, planner.plot_reach).filter(spot => quest.is_ruled_out(spot))
+
 live shown = Plan {
-  middle: plan.middle_for(planner.plot_middle(quest.current.start), visit.spot),
+  middle: @middle,
   standing: visit.spot,
   eye: visit.eye,
   blossoming: quest.current.trees,
+  ruled_out: @ruled_out,
 }
 
 fn keep_painted(canvas: HTMLCanvasElement) {
