@@ -22,3 +22,5 @@ h2 { color: var(--bark); font-size: 1.25rem }
 
 /* Anything that floats over the orchard. */
 .glass { background: rgb(255 250 240 / 0.93); box-shadow: 0 2px 14px rgb(20 50 50 / 0.25) }
+
+.toasts { --toasts-inset: 4rem auto auto 0.75rem }

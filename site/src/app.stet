@@ -1,8 +1,11 @@
 // The Endless Almond Orchard.
 import widgets/shortcuts
+import widgets/toasts
 import widgets/tooltips
+import ./state/quest
 import ./views/caption { Caption }
 import ./views/commands
+import ./views/petals { Petals }
 import ./views/scene { Scene }
 import ./views/side_panel { SidePanel }
 import ./views/toolbar { Toolbar }
@@ -16,10 +19,12 @@ view Page() {
   >
     <div class="stage">
       <Scene/>
+      if quest.celebrate.running { <Petals/> }
       <Toolbar/>
       <Caption/>
     </div>
     <SidePanel/>
     <tooltips.Tooltips/>
+    <toasts.ToastList/>
   </main>
 }

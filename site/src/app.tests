@@ -1,4 +1,4 @@
-import test_tabs { wait }
+import test_tabs { css, wait }
 import ./helpers { drag_round, open_orchard, orchard, rest, text_of, x_of }
 
 with test_tabs
@@ -67,4 +67,17 @@ test "the letters step by the compass, and the arrows step the way she faces" {
   tab.press("=")
   for key in ["up", "up", "up", "up", "down"] { tab.press(key) }
   expect text_of(tab, "#position") == "2 east, 2 south" and text_of(tab, "#zoom") == "×1.0"
+}
+
+test "petals fall once when she finds a spot, even with the map closed" {
+  tab = open_orchard()
+  tab.press("a")
+  wait(2s)
+  expect tab.count(css(".petals")) == 1
+  expect tab.is_visible("Challenge 1 solved: every pink tree is visible from here.")
+  tab.press("d")
+  rest()
+  tab.press("a")
+  wait(2s)
+  expect tab.count(css(".petals")) == 0
 }

@@ -1,6 +1,7 @@
 // The challenge that the visitor is on, which the browser keeps for her next visit.
 import json { Json }
 import storage
+import widgets/toasts
 import ../rules/planner
 import ../rules/sight { Spot, gate }
 import ./visit
@@ -42,20 +43,26 @@ pub fn take_hint() {
 
 pub fn is_ruled_out(spot: Spot) -> Bool { @hints.any(factor => @current.rules_out(spot, factor)) }
 
-// A challenge ends only once, so walking to an answer that she was shown doesn't solve it.
-fn end(how: Outcome) {
-  if @outcome == :open { @saved.set(Progress { ..@saved.value, outcome: how }) }
-}
-
+// Only an open challenge can be solved, so walking to an answer that she was shown doesn't count.
 task check_where_she_stops {
   run while visit.has_arrived
   restart on visit.spot
 
-  if @current.is_solved_at(visit.spot) { end(:solved) }
+  if @outcome == :open and @current.is_solved_at(visit.spot) {
+    @saved.set(Progress { ..@saved.value, outcome: :solved })
+    celebrate()
+  }
+}
+
+pub action celebrate() {
+  restart if running
+
+  toasts.show("Challenge {@number} solved: every pink tree is visible from here.", kind: :success)
+  await sleep(6s)
 }
 
 pub fn show_answer() {
-  end(:shown)
+  if @outcome == :open { @saved.set(Progress { ..@saved.value, outcome: :shown }) }
   visit.walk_to(@current.answer)
 }
 

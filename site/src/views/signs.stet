@@ -3,10 +3,13 @@ import ../motion/camera { Place }
 import ../paint/frame { Frame }
 import ../paint/trees
 import ../rules/avenue { Avenue }
+import ../rules/planner
+import ../rules/sight
 import ../state/notebook
+import ../state/quest
 import ../state/visit
 
-type Kind = charted | uncharted | offsets
+type Kind = charted | uncharted | offsets | blossom | hidden_blossom
 
 data Sign { key label: Text, text: Text, kind: Kind, way: Avenue, place: Place }
 
@@ -38,10 +41,30 @@ fn line_signs(way: Avenue) -> List<Sign> {
   })
 }
 
+// One for each of the challenge's trees that's ahead of her, with the visible ones first.
+fn blossom_signs() -> List<Sign> {
+  var signs = List<Sign>()
+  for i, tree in quest.current.trees {
+    (east, north) = (tree.east - visit.spot.east, tree.north - visit.spot.north)
+    place = visit.eye.place_of(east, north) else continue
+    letter = planner.letters[i]
+    is_visible = sight.is_visible(visit.spot, tree)
+    signs.push(Sign {
+      label: "Face tree {letter}",
+      text: if is_visible { letter } else { "{letter} is behind" },
+      kind: if is_visible { :blossom } else { :hidden_blossom },
+      way: Avenue.toward(east, north),
+      place,
+    })
+  }
+
+  signs.sorted_by(sign => sign.kind == :hidden_blossom)
+}
+
 fn wanted_signs(spread: F64) -> List<Sign> {
   if not visit.has_arrived { return [] }
   if visit.is_leaning and visit.faced is some(way) { return line_signs(way) }
-  avenue_signs(spread)
+  blossom_signs() + avenue_signs(spread)
 }
 
 fn Sign.x(self, frame: Frame) -> F64 { frame.x(@place.side) }

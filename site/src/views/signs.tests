@@ -1,5 +1,5 @@
 import test_tabs
-import ../helpers { open_orchard, orchard, rest, text_of, x_of }
+import ../helpers { drag_round, open_orchard, orchard, rest, text_of, x_of }
 
 with test_tabs
 
@@ -26,4 +26,17 @@ test "a tap on a tree turns her to its avenue" {
   tab.pointer_up()
   rest()
   expect text_of(tab, "#avenue") == "1/2"
+}
+
+test "a blossoming tree's sign says whether it's behind another" {
+  tab = open_orchard()
+  drag_round(tab, -0.45)
+  expect text_of(tab, ".sign-hidden_blossom") == "A is behind"
+    and text_of(tab, ".sign-blossom") == ""
+  tab.press("a")
+  rest()
+  expect text_of(tab, ".sign-hidden_blossom") == "" and text_of(tab, ".sign-blossom") == "A"
+  tab.click("Face tree A")
+  rest()
+  expect text_of(tab, "#avenue") == "2/3"
 }
