@@ -5,8 +5,9 @@ import ./camera { Camera, most_zoom, turn_between }
 
 const glide_rate = 9.0    // How many times a second the distance that's left shrinks by e.
 const sweep_speed = 0.07  // Focal lengths a second.
+const dive_rate = 0.5     // How many times a second the zoom grows by e.
 
-pub type Mode = resting | gliding | held | sweeping
+pub type Mode = resting | gliding | held | sweeping | diving
 
 pub type Gaze {
   pub readonly heading: F64,
@@ -73,12 +74,25 @@ pub fn Gaze.toggle_sweep(edit self) {
   if @mode == :sweeping { @turn(0.0) } else { @mode = :sweeping }
 }
 
+// Zooms slowly all the way in, without being drawn onto any avenue.
+pub fn Gaze.toggle_dive(edit self, heading: F64) {
+  if @is_diving_along(heading) { return @turn(0.0) }
+  @aim(heading, 1.0)
+  @mode = :diving
+}
+
+pub fn Gaze.is_diving_along(self, heading: F64) -> Bool {
+  @mode == :diving and turn_between(@aimed_heading, heading).abs() < 1e-9
+}
+
 pub fn Gaze.is_moving(self) -> Bool { @mode is not (:resting | :held) }
 
 pub fn Gaze.advance(edit self, seconds: F64) {
   match @mode {
     :resting | :held => return
     :sweeping => @aimed_heading += sweep_speed * seconds / @aimed_zoom
+    :diving if @aimed_zoom >= most_zoom => @mode = :gliding
+    :diving => @aimed_zoom = min(@aimed_zoom * (dive_rate * seconds).exp(), most_zoom)
     :gliding => {}
   }
 

@@ -16,8 +16,12 @@ pub live sight_line = @her.gaze
 pub live faced = @eye.faced()?.avenue
 pub live is_leaning = @her.is_leaning
 
-// The avenue that her view has come to rest on, unlike those that only flash past.
-pub live settled_on = if @sight_line.mode == :resting { @faced?.fraction() } else { none }
+// The avenue that her view rests on or dives toward, unlike those that only flash past.
+pub live settled_on = if @sight_line.mode is :resting | :diving {
+  @sight_line.aimed().faced()?.avenue.fraction()
+} else {
+  none
+}
 
 // The spot that she's on, or is walking to.
 pub live spot = @her.walk.to

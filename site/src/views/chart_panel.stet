@@ -5,6 +5,7 @@ import ../rules/chart
 import ../state/notebook
 import ../state/visit
 import ./chart_tree { ChartTree }
+import ./dives { Dives }
 
 pub view ChartPanel() {
   var base = Branch.trunk()
@@ -38,6 +39,7 @@ pub view ChartPanel() {
       </div>
     }
     <p id="lineage" class="note">{lineage()}</p>
+    <Dives/>
   </section>
 }
 
