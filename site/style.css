@@ -8,14 +8,16 @@
   --font-heading: "Iowan Old Style", "Palatino Linotype", Palatino, Georgia, serif;
 }
 
-body { margin: 0; background: var(--paper) }
+body { margin: 0 }
 main { display: grid; grid-template: 100dvh / minmax(0, 1fr) clamp(20rem, 32vw, 30rem) }
 .stage { position: relative; container-type: size }
-aside { padding: 1rem 1.25rem; overflow-y: auto; --gap: 0.75rem }
+aside { padding: 1rem 1.25rem; overflow-y: auto; background: var(--paper); --gap: 0.75rem }
 aside > * { flex: none }
-aside section { outline: none }
-h1 { margin: 0; color: var(--bark); font-size: 1.5rem }
+aside header { display: flex; align-items: center; justify-content: space-between }
+:is(section, h2)[tabindex="-1"] { outline: none }
+h1 { margin: 0; color: var(--bark); font-size: clamp(1.15rem, 1.85vw, 1.6rem) }
 h2 { color: var(--bark); font-size: 1.25rem }
+button[aria-pressed="true"] { background: var(--bark); color: white }
 
 .centered { justify-content: center }
 .note { min-height: 3em; margin: 0; color: var(--muted-foreground) }
@@ -24,3 +26,10 @@ h2 { color: var(--bark); font-size: 1.25rem }
 .glass { background: rgb(255 250 240 / 0.93); box-shadow: 0 2px 14px rgb(20 50 50 / 0.25) }
 
 .toasts { --toasts-inset: 4rem auto auto 0.75rem }
+
+/* On a phone, the orchard stays at the top while the panel scrolls under it. */
+@media (max-width: 52rem) and (orientation: portrait) {
+  main { grid-template: 52dvh 48dvh / minmax(0, 1fr) }
+  aside { padding: 0.5rem max(0.75rem, (100vw - 30rem) / 2) 1rem; --gap: 0.5rem }
+  h1 { font-size: 1.25rem }
+}

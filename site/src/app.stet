@@ -1,4 +1,5 @@
 // The Endless Almond Orchard.
+import widgets/dialog
 import widgets/shortcuts
 import widgets/toasts
 import widgets/tooltips
@@ -26,5 +27,6 @@ view Page() {
     <SidePanel/>
     <tooltips.Tooltips/>
     <toasts.ToastList/>
+    <dialog.ConfirmDialog/>
   </main>
 }

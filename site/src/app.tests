@@ -81,3 +81,28 @@ test "petals fall once when she finds a spot, even with the map closed" {
   wait(2s)
   expect tab.count(css(".petals")) == 0
 }
+
+test "with reduced motion, she arrives at once" {
+  tab = open_orchard()
+  tab.set_reduced_motion(true)
+  tab.click("Find 1/0")
+  wait(600ms)
+  expect text_of(tab, "#bearing") == "90°"
+}
+
+test "the page fits a phone" {
+  tab = open_orchard()
+  tab.resize(360, 740, pixel_ratio: 3.0)
+  tab.click("Find 8/5")
+  rest()
+  tab.click("Walk down it")
+  for panel in ["Map and challenge", "Your avenues"] {
+    tab.click(panel)
+    expect not tab.overflows_horizontally(css("html, aside, .caption, .toolbar"))
+  }
+}
+
+test "random use never breaks the page" {
+  set_time_limit(3m)
+  open_orchard().run_random_steps(60)
+}

@@ -22,3 +22,5 @@ task chart_where_she_stops {
 
   chart(visit.settled_on else return)
 }
+
+pub fn start_over() { @saved.set(Notebook {}) }

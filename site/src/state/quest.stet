@@ -73,3 +73,8 @@ pub fn begin_next() {
   // The new trees are to the north.
   visit.look(gaze => gaze.aim(visit.first_heading, 1.0))
 }
+
+pub fn start_over() {
+  @saved.set(Progress {})
+  @hint_counts = Map()
+}

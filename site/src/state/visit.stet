@@ -38,6 +38,17 @@ pub fn walk_to(destination: Spot) {
 
 pub fn step(east: Int, north: Int) { walk_to(@spot.moved(east, north) else return) }
 
+pub fn start_over() {
+  @her = Visitor(gate, first_heading)
+  @saved_spot.set(gate)
+}
+
+// Someone who prefers less motion arrives at once, unless the motion is what she asked for.
+fn skips_ahead() -> Bool {
+  Window.matches_media("(prefers-reduced-motion: reduce)")
+    and @sight_line.mode is not (:sweeping | :diving)
+}
+
 task move {
   run while @her.is_moving()
 
@@ -46,7 +57,8 @@ task move {
     now = await Window.next_frame()
 
     // A hidden tab gets no frames, so a long gap counts as a short one.
-    @her.advance(min(now - last_frame, 250.0) / 1000.0)
+    seconds = min(now - last_frame, 250.0) / 1000.0
+    @her.advance(if skips_ahead() { 10.0 } else { seconds })
     last_frame = now
   }
 }

@@ -30,10 +30,10 @@ pub view Caption() {
           disabled={not visit.has_arrived}
           on.click={visit.toggle_lean()}
         >
-          <Icon name={icons.eye}/>"Look behind it"
+          <Icon name={icons.eye}/><span>"Look behind it"</span>
         </button>
         <button class="small" on.click={visit.step(way.east, way.north)}>
-          <Icon name={icons.footprints}/>"Walk down it"
+          <Icon name={icons.footprints}/><span>"Walk down it"</span>
         </button>
       </div>
     }

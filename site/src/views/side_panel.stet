@@ -1,7 +1,9 @@
 // The page's title, and the tabs for the chart and the challenge.
+import icons { Icon }
 import widgets/tabs
 import ./challenge_panel { ChallengePanel }
 import ./chart_panel { ChartPanel }
+import ./help { Help }
 
 table Tab   | label: Str {
   chart     | "Your avenues"
@@ -10,9 +12,16 @@ table Tab   | label: Str {
 
 pub view SidePanel() {
   var selected = Tab.chart
+  var shows_help = false
 
   <aside class="stack">
-    <h1>"The Endless Almond Orchard"</h1>
+    <header>
+      <h1>"The Endless Almond Orchard"</h1>
+      <button class="ghost icon" aria-label="Help" on.click={@shows_help = true}>
+        <Icon name={icons.info}/>
+      </button>
+    </header>
+    if @shows_help { <Help on.close={@shows_help = false}/> }
     <tabs.Tabs
       id="panel"
       aria-label="Notebook"

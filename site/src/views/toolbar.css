@@ -4,3 +4,11 @@ button { min-width: 2.4rem; padding-inline: 0.5rem; border-radius: 2rem; font-va
 #bearing { width: 2rem; text-align: end }
 #zoom { width: 3.6rem }
 #position { display: flex; gap: 0.35rem; align-items: center; margin: 0 auto 0 0.4rem; padding-inline: 0.7rem; border-radius: 2rem; white-space: nowrap }
+
+@container (max-width: 30rem) {
+  .toolbar { top: 0.4rem; inset-inline: 0.4rem; font-size: 0.75rem }
+  .toolbar > div { padding: 0 }
+  button { min-width: 2rem; padding-inline: 0.35rem; font-size: 0.75rem }
+  #bearing { width: 1.6rem }
+  #zoom { width: 2.8rem }
+}

@@ -1,0 +1,34 @@
+import test_tabs
+import ../helpers { open_map, open_orchard, rest, text_of }
+
+with test_tabs
+
+test "keys don't move her while the help is open" {
+  tab = open_orchard()
+  tab.click("Help")
+  tab.press("w")
+  tab.press("escape")
+  expect text_of(tab, "#position") == "At the gate"
+  tab.press("w")
+  expect text_of(tab, "#position") == "0 east, 1 north"
+}
+
+test "starting over asks first, and then clears everything" {
+  tab = open_map()
+  tab.click("Next avenue to the right")
+  tab.press("a")
+  rest()
+  tab.click("Help")
+  tab.click("Start over")
+  tab.click("Cancel")
+  tab.click("Back to the orchard")
+  expect text_of(tab, "#solved") == "1 solved" and text_of(tab, ".sign-charted") == "1/5 | 1/5"
+
+  tab.click("Help")
+  tab.click("Start over")
+  tab.click("Clear it all")
+  rest()
+  expect text_of(tab, "#solved") == "0 solved"
+  tab.reload()
+  expect tab.is_visible("No avenues yet") and text_of(tab, "#position") == "At the gate"
+}
