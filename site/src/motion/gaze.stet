@@ -56,6 +56,8 @@ pub fn Gaze.zoom_by(edit self, factor: F64, side: F64 = 0.0) {
   @aim(@aimed().heading_at(side) - (side / zoom).atan(), zoom)
 }
 
+pub fn Gaze.zoom_out_fully(edit self) { @aim(@aimed_heading, 1.0) }
+
 // Follows a drag or a pinch at once, so that what was at `from` is now at `to`.
 pub fn Gaze.pull(edit self, from: F64, to: F64, factor: F64) {
   grabbed = @heading + (from / @zoom).atan()

@@ -1,4 +1,5 @@
 // The visitor: her walk, her gaze, and how far she leans to see behind a tree.
+import ../rules/avenue { Avenue }
 import ../rules/sight { Spot }
 import ./camera { Camera }
 import ./gaze { Gaze }
@@ -37,10 +38,13 @@ pub fn Visitor.look(edit self, change: fn(edit Gaze)) {
   change(edit @gaze)
 }
 
-// She zooms out to walk, since magnified trunks would go by too fast to follow.
+// Magnified trunks would go by too fast to follow, so she zooms out unless she walks straight
+// ahead.
 pub fn Visitor.walk_to(edit self, spot: Spot) {
   if spot == @walk.to { return }
-  @look(gaze => gaze.zoom_by(0.0))
+  way = Avenue.toward(spot.east - @walk.to.east, spot.north - @walk.to.north)
+  if @gaze.aimed().faced()?.avenue == way { @gaze.face(way) } else { @gaze.zoom_out_fully() }
+  @is_leaning = false
   @walk.head_for(spot)
 }
 

@@ -1,4 +1,3 @@
-import ../rules/avenue { Avenue }
 import ../rules/sight { gate }
 
 fn Visitor.finish(edit self) {

@@ -65,3 +65,12 @@ test "walking down an avenue goes to its first tree, and a second click goes on 
   rest()
   expect text_of(tab, "#position") == "4 west, 10 north" and tab.is_enabled("Look behind it")
 }
+
+test "a narrow avenue stays open while she walks down it" {
+  tab = open_orchard()
+  tab.click("Find 3/8")
+  rest()
+  tab.click("Walk down it")
+  rest()
+  expect text_of(tab, "#position") == "3 east, 8 north" and text_of(tab, "#avenue") == "3/8"
+}

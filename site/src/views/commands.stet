@@ -40,7 +40,7 @@ pub fn run(command: Command) {
     :sweep => visit.look(gaze => gaze.toggle_sweep())
     :zoom_in => visit.look(gaze => gaze.zoom_by(2.0))
     :zoom_out => visit.look(gaze => gaze.zoom_by(0.5))
-    :unzoom => visit.look(gaze => gaze.zoom_by(0.0))
+    :unzoom => visit.look(gaze => gaze.zoom_out_fully())
     :lean => visit.toggle_lean()
     :forward => step_ahead(1)
     :back => step_ahead(-1)
