@@ -4,6 +4,7 @@
 
 :root {
   --paper: #fffaf0;
+  --secondary: #f2e8d8;
   --bark: #4b3435;
   --font-heading: "Iowan Old Style", "Palatino Linotype", Palatino, Georgia, serif;
 }

@@ -22,4 +22,5 @@ pub fn Picture.paint(self, pen: CanvasRenderingContext2D, sprites: Sprites) {
   trees.paint(pen, @frame, standing[..distant], sprites)
   light.paint_glare(pen, @frame, @camera, openings)
   trees.paint(pen, @frame, standing[distant..], sprites)
+  trees.paint(pen, @frame, trees.showing_through(standing), sprites)
 }

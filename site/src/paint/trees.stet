@@ -41,6 +41,14 @@ pub fn in_view(camera: Camera, spread: F64, blossoming: [Spot]) -> List<Standing
   trees.sorted_by(tree => -tree.place.depth)
 }
 
+// Only trunks hide a tree. So the pink ones are painted again, faintly, over the crowns before
+// them.
+pub fn showing_through(trees: [Standing]) -> List<Standing> {
+  trees
+    .filter(tree => tree.bloom == :pink)
+    .map(tree => Standing { ..tree, opacity: 0.7 * tree.opacity })
+}
+
 // A tree fades into the haze, and also just before she would walk into it.
 fn presence(depth: F64, zoom: F64) -> F64 {
   rows_ahead = depth * zoom.sqrt()

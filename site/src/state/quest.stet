@@ -34,7 +34,8 @@ pub live current = planner.numbered(@number, @start)
 // How many hints she has asked for, by the challenge's number.
 var hint_counts = Map<u32, Int>()
 
-pub live hints: List<Int> = hint_factors[..(@hint_counts.get(@number) else 0)]
+live hints_shown = if @outcome == :open { @hint_counts.get(@number) else 0 } else { 0 }
+pub live hints: List<Int> = hint_factors[..@hints_shown]
 pub live has_more_hints = @hints.size < hint_factors.size
 
 pub fn take_hint() {

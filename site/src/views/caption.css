@@ -19,7 +19,8 @@ small { display: block; color: var(--muted-foreground) }
 
 /* In a small scene the buttons keep their words only for screen readers. */
 @container (max-width: 46rem) or (max-height: 28rem) {
-  .caption { inset: auto 0.4rem 0.4rem; min-height: 3.6rem; padding: 0.2rem 0; font-size: 0.78rem }
+  .caption { inset: auto 0.4rem 0.4rem; min-height: 3.6rem; padding: 0.35rem 0; font-size: 0.78rem }
+  .caption > :global(button) { min-width: 1.6rem; padding-inline: 0 }
   .words { gap: 0.5rem }
   small { font-size: 0.7rem }
   #avenue { font-size: 1.3rem }

@@ -25,7 +25,7 @@ pub view ChartPanel() {
           "{notebook.charted.size.with_noun("avenue", "avenues")} found"
         }
       </h2>
-      <p>"Each avenue that you stop at flowers here. Pick a bud to turn toward its gap."</p>
+      <p>"Stop at an avenue, and it flowers on this chart. Pick a bud to turn toward its gap."</p>
     </hgroup>
     <ChartTree base={@base} on.climb={@base = chart.sheet_above(value, notebook.charted)}/>
     if @base != Branch.trunk() {

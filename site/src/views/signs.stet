@@ -13,7 +13,7 @@ type Kind = charted | uncharted | offsets | blossom | hidden_blossom
 
 data Sign { key label: Text, text: Text, kind: Kind, way: Avenue, place: Place }
 
-// One for the first tree of each open avenue, from the nearest.
+// One for the first tree of each open avenue: the one that she faces, and then the nearest.
 fn avenue_signs(spread: F64) -> List<Sign> {
   var signs = List<Sign>()
   for opening in visit.eye.openings(spread) {
@@ -29,7 +29,7 @@ fn avenue_signs(spread: F64) -> List<Sign> {
     })
   }
 
-  signs.sorted_by(sign => sign.place.depth)
+  signs.sorted_by(sign => (visit.faced != sign.way, sign.place.depth))
 }
 
 // One for each of the first few trees in the line that she's leaning to see.

@@ -22,6 +22,7 @@ pub view Toolbar() {
     <div class="glass" role="group" aria-label="Turning">
       <Tool command={:sweep} aria-pressed={@is_sweeping}>
         <Icon name={if @is_sweeping { icons.pause } else { icons.play }}/>
+        <span class="wordy">"Turn slowly"</span>
         <span id="bearing">"{@degrees}°"</span>
       </Tool>
     </div>
