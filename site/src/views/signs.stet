@@ -9,9 +9,11 @@ import ../state/notebook
 import ../state/quest
 import ../state/visit
 
+const sign_height = 22.0
+
 type Kind = charted | uncharted | offsets | blossom | hidden_blossom
 
-data Sign { key label: Text, text: Text, kind: Kind, way: Avenue, place: Place }
+data Sign { key label: Text, text: Text, kind: Kind, way: Avenue, place: Place, lowered: F64 = 0.0 }
 
 // One for the first tree of each open avenue: the one that she faces, and then the nearest.
 fn avenue_signs(spread: F64) -> List<Sign> {
@@ -69,19 +71,26 @@ fn wanted_signs(spread: F64) -> List<Sign> {
 
 fn Sign.x(self, frame: Frame) -> F64 { frame.x(@place.side) }
 
-fn Sign.y(self, frame: Frame) -> F64 { frame.y(trees.held_back(@place, visit.eye.zoom).depth) }
+fn Sign.y(self, frame: Frame) -> F64 {
+  frame.y(trees.held_back(@place, visit.eye.zoom).depth) + @lowered
+}
 
 fn Sign.covers(self, other: Sign, frame: Frame) -> Bool {
   half_widths = 16.0 + 3.5 * F64(@text.size + other.text.size)
-  (@x(frame) - other.x(frame)).abs() < half_widths and (@y(frame) - other.y(frame)).abs() < 20.0
+  (@x(frame) - other.x(frame)).abs() < half_widths
+    and (@y(frame) - other.y(frame)).abs() < sign_height - 2.0
 }
 
-// Where two signs would overlap, the earlier one stays.
+// Where two signs would overlap, the later one is left out. But a blossoming tree's is moved down.
 fn spaced_out(signs: [Sign], frame: Frame) -> List<Sign> {
   var kept = List<Sign>()
-  for sign in signs {
-    is_in_view = sign.place.side.abs() <= frame.spread()
-    if is_in_view and not kept.any(other => other.covers(sign, frame)) { kept.push(sign) }
+  for wanted in signs.filter(sign => sign.place.side.abs() <= frame.spread()) {
+    var sign = wanted
+    while sign.kind is :blossom | :hidden_blossom and kept.any(other => other.covers(sign, frame)) {
+      sign.lowered += sign_height
+    }
+
+    if not kept.any(other => other.covers(sign, frame)) { kept.push(sign) }
   }
 
   kept.sorted_by(sign => sign.place.side)

@@ -40,3 +40,15 @@ test "a blossoming tree's sign says whether it's behind another" {
   rest()
   expect text_of(tab, "#avenue") == "2/3"
 }
+
+test "blossoming trees that are almost in line each keep their sign" {
+  tab = open_orchard()
+  tab.store(:local, "challenge", `{"number":6}`)
+  expect text_of(tab, ".sign-blossom") == "C | B | D | G | E | H"
+  expect text_of(tab, ".sign-hidden_blossom") == "A is behind"
+  expect not tab.bounding_box("Face tree G").overlaps(tab.bounding_box("Face tree E"))
+
+  // C is 1 west and 3 north, and this is in its crown.
+  crown = tab.color_at(orchard, x_of(tab, -0.42), 350.0)
+  expect crown.r > crown.g + 60
+}
