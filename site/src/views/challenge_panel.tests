@@ -86,3 +86,10 @@ test "each hint darkens the spots that one more factor spoils, until the next ch
   expect tab.is_enabled("Hint")
     and text_of(tab, "#task").starts_with("Find a spot from which all 4")
 }
+
+test "she can still play when the browser won't save anything" {
+  tab = open_map()
+  tab.set_storage_full(true)
+  pick_on_map(tab, -1, 0)
+  expect text_of(tab, "#solved") == "1 solved"
+}

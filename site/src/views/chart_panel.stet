@@ -16,6 +16,12 @@ pub view ChartPanel() {
     if visit.settled_on is some(name) and name != @base.fork() { @base = chart.sheet_of(name) }
   }
 
+  task come_down_when_cleared {
+    run while notebook.charted.is_empty()
+
+    @base = Branch.trunk()
+  }
+
   <section class="stack" tabindex="-1">
     <hgroup>
       <h2>

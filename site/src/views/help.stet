@@ -40,7 +40,7 @@ pub view Help(on.close) {
       </p>
       <p>
         <strong>"Avenues. "</strong>
-        "Wherever trees line up, a clear lane opens on each side of them. That one is named 2/5, "
+        "Wherever trees line up, a clear lane opens on each side of them. The line of those two is named 2/5, "
         "as are its three mirror images. The simpler the fraction, the wider the avenue."
       </p>
       <details>

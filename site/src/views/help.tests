@@ -32,3 +32,12 @@ test "starting over asks first, and then clears everything" {
   tab.reload()
   expect tab.is_visible("No avenues yet") and text_of(tab, "#position") == "At the gate"
 }
+
+test "starting over brings the chart back to its trunk" {
+  tab = open_orchard()
+  tab.press("=")
+  rest()
+  expect text_of(tab, "#avenue") == "1/8" and not tab.is_visible("Find 1/1")
+  for button in ["Help", "Start over", "Clear it all"] { tab.click(button) }
+  expect tab.is_visible("No avenues yet") and tab.is_visible("Find 1/1")
+}
