@@ -61,3 +61,14 @@ test "a saved name is never shown if it isn't in lowest terms, or can't have bee
     expect tab.is_visible(heading)
   }
 }
+
+test "the chart runs from left to right, and a bud keeps her in the same quarter" {
+  tab = open_orchard()
+  lefts = ["1/3", "1/2", "1/1", "2/1", "3/1"].map(name => tab.bounding_box("Find {name}").x)
+  expect lefts == lefts.sorted()
+
+  drag_round(tab, -0.5)
+  tab.click("Find 1/1")
+  rest()
+  expect text_of(tab, "#bearing") == "315°"
+}

@@ -42,3 +42,12 @@ test "a blossoming tree is filled with pink only while it's visible" {
   pick_on_map(tab, -2, 1)
   expect map_color(tab, -3, 3, nudge: 8.0).r > 180 and map_color(tab, 4, 7, nudge: 8.0).r < 80
 }
+
+test "the map rings the tree that's in the way, and lights the way she faces" {
+  tab = open_map()
+
+  // A is at (-3, 3), behind (-1, 1).
+  ring = map_color(tab, -1, 1, nudge: 6.0)
+  expect ring.r > ring.g + 50 and map_color(tab, -2, 2, nudge: 6.0).r < 100
+  expect map_color(tab, 0, 2, nudge: 9.0).r > 110 and map_color(tab, 2, 0, nudge: 9.0).r < 90
+}
