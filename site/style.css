@@ -18,6 +18,8 @@ aside header { display: flex; align-items: center; justify-content: space-betwee
 :is(section, h2)[tabindex="-1"] { outline: none }
 h1 { margin: 0; color: var(--bark); font-size: clamp(1.15rem, 1.85vw, 1.6rem) }
 h2 { color: var(--bark); font-size: 1.25rem }
+[role="tablist"] { gap: 0.25rem }
+[role="tab"] { padding-inline: 0.5rem }
 button[aria-pressed="true"] { background: var(--bark); color: white }
 
 .centered { justify-content: center }

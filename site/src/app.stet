@@ -1,6 +1,5 @@
 // The Endless Almond Orchard.
 import widgets/dialog
-import widgets/shortcuts
 import widgets/toasts
 import widgets/tooltips
 import ./state/quest
@@ -11,13 +10,8 @@ import ./views/scene { Scene }
 import ./views/side_panel { SidePanel }
 import ./views/toolbar { Toolbar }
 
-var keys = shortcuts.Listener()
-
 view Page() {
-  <main
-    class="light"
-    on.keydown={if @keys.press(event, commands.all) is some(command) { commands.run(command) }}
-  >
+  <main class="light" on.keydown={commands.press(event)}>
     <div class="stage">
       <Scene/>
       if quest.celebrate.running { <Petals/> }

@@ -106,3 +106,13 @@ test "random use never breaks the page" {
   set_time_limit(3m)
   open_orchard().run_random_steps(60)
 }
+
+test "a held key walks at her own pace" {
+  tab = open_orchard()
+  tab.key_down("up")
+  for _ in 0..5 { tab.key_repeat("up") }
+  expect text_of(tab, "#position") == "0 east, 1 north"
+  rest()
+  tab.key_repeat("up")
+  expect text_of(tab, "#position") == "0 east, 2 north"
+}

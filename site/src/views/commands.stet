@@ -25,10 +25,26 @@ pub table Command | label: Str                 | keys: Str {
 pub const listed = Command.all.map(command => bind(command, command.keys))
 
 // On most keyboards + needs Shift, and shares its key with =.
-pub const all = listed + [bind(:zoom_in, "shift+plus"), bind(:zoom_in, "=")]
+const all = listed + [bind(:zoom_in, "shift+plus"), bind(:zoom_in, "=")]
 
 fn bind(command: Command, keys: Str) -> shortcuts.Command<Command> {
   shortcuts.Command { id: command, label: command.label, keys }
+}
+
+var listener = shortcuts.Listener()
+
+pub fn press(key: KeyEvent) {
+  command = @listener.press(key, all) else return
+  if not key.repeat or can_repeat(command) { run(command) }
+}
+
+// A held key doesn't flick a switch on and off, or take steps faster than she can walk.
+fn can_repeat(command: Command) -> Bool {
+  match command {
+    :sweep | :lean => false
+    :forward | :back | :north | :west | :south | :east => visit.has_arrived
+    else => true
+  }
 }
 
 pub fn run(command: Command) {
