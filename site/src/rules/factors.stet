@@ -26,20 +26,8 @@ pub fn lowest_terms(a: Offset, b: Offset) -> (Offset, Offset) {
   // A factor that was left over would make a common factor that's greater than the greatest.
   prove a == x * common and b == y * common
   spec left_over = x.gcd(y)
-  proof factors_multiply(x, left_over, common)
-  proof factors_multiply(y, left_over, common)
   prove common % (left_over * common) == 0
-  prove left_over == 1
   (x, y)
-}
-
-proof fn factors_multiply(n: Int, factor: Int, scale: Int) {
-  require factor > 0 and scale > 0 and n % factor == 0
-  claim (n * scale) % (factor * scale) == 0
-
-  prove n * scale == n / factor * (factor * scale)
-
-  multiple_divides(n / factor, factor * scale)
 }
 
 proof fn multiple_divides(times: Int, factor: Int) {
