@@ -4,7 +4,7 @@
 
 :root {
   --paper: #fffaf0;
-  --secondary: #f2e8d8;
+  --secondary: light-dark(#f2e8d8, #4b3435);
   --bark: #4b3435;
   --font-heading: "Iowan Old Style", "Palatino Linotype", Palatino, Georgia, serif;
 }
