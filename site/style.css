@@ -4,7 +4,7 @@
 
 :root {
   --paper: #fffaf0;
-  --secondary: light-dark(#f2e8d8, #4b3435);
+  --secondary: light-dark(#f2e8d8, #2a2020);
   --bark: #4b3435;
   --font-heading: "Iowan Old Style", "Palatino Linotype", Palatino, Georgia, serif;
 }
