@@ -33,8 +33,9 @@ fn bind(command: Command, keys: Str) -> shortcuts.Command<Command> {
 
 var listener = shortcuts.Listener()
 
-pub fn press(key: KeyEvent) {
-  command = @listener.press(key, all) else return
+pub fn press(key: KeyEvent) { run_by_key(@listener.press(key, all) else return, key) }
+
+pub fn run_by_key(command: Command, key: KeyEvent) {
   if not key.repeat or can_repeat(command) { run(command) }
 }
 

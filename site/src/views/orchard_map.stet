@@ -6,6 +6,7 @@ import ../paint/surface
 import ../rules/planner
 import ../state/quest
 import ../state/visit
+import ./commands { Command }
 
 var size = Frame { width: 0.0, height: 0.0 }
 
@@ -36,14 +37,32 @@ fn choose(event: PointerEvent) {
   visit.walk_to(@shown.spot_at(event.x / event.width, event.y / event.height) else return)
 }
 
+table step_for(key: Str) -> Command? {
+  "ArrowUp"    => :north
+  "ArrowDown"  => :south
+  "ArrowLeft"  => :west
+  "ArrowRight" => :east
+  else         => none
+}
+
+// While the map has the focus, the arrows go the way that they point on it.
+fn steer(event: KeyEvent) {
+  if event.alt or event.ctrl or event.meta { return }
+  commands.run_by_key(step_for(event.key) else return, event)
+  event.prevent_default()
+  event.stop_propagation()
+}
+
 pub view OrchardMap() {
   <figure>
     <canvas
       id="map"
-      role="img"
-      aria-label="A map of the orchard. The keys W, A, S and D step north, west, south and east."
+      role="application"
+      tabindex="0"
+      aria-label="A map of the orchard. The arrow keys step north, south, west and east."
       on.mount={await keep_painted(element)}
       on.click={choose(event)}
+      on.keydown={steer(event)}
     ></canvas>
     <figcaption>
       <span class="key you">"You"</span>

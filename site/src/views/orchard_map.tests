@@ -1,4 +1,4 @@
-import test_tabs { BrowserTab }
+import test_tabs { BrowserTab, css }
 import ../helpers { map_color, open_map, pick_on_map, rest, text_of }
 
 with test_tabs
@@ -50,4 +50,14 @@ test "the map rings the tree that's in the way, and lights the way she faces" {
   ring = map_color(tab, -1, 1, nudge: 6.0)
   expect ring.r > ring.g + 50 and map_color(tab, -2, 2, nudge: 6.0).r < 100
   expect map_color(tab, 0, 2, nudge: 9.0).r > 110 and map_color(tab, 2, 0, nudge: 9.0).r < 90
+}
+
+test "on the map, the arrows step by the compass and don't turn her" {
+  tab = open_map()
+  for key in ["right", "right", "right", "left", "down", "down", "up"] {
+    tab.press_in(css("#map"), key)
+  }
+
+  rest()
+  expect text_of(tab, "#position") == "2 east, 1 south" and text_of(tab, "#bearing") == "7°"
 }
