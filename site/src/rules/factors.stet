@@ -3,6 +3,10 @@
 // A number of rows from one spot to another.
 pub type Offset = Int where -2_000_000_000 <= it <= 2_000_000_000
 
+pub spec fn divides_both(factor: Int, a: Int, b: Int) -> Bool {
+  factor > 0 and a % factor == 0 and b % factor == 0
+}
+
 pub spec fn share_no_factor(a: Int, b: Int) -> Bool {
   every factor: Int {
     if factor > 1 { a % factor != 0 or b % factor != 0 }

@@ -1,6 +1,6 @@
 // Which trees can be seen from a planting spot. There's a tree on every spot but the visitor's own.
 import json { Json }
-import ./factors { are_coprime, lowest_terms, share_no_factor }
+import ./factors { are_coprime, divides_both, lowest_terms, share_no_factor }
 
 // Nobody can walk this far, and it keeps sums on positions from overflowing.
 pub const farthest = 1_000_000_000
@@ -14,6 +14,10 @@ pub Spot is Json
 pub const gate = Spot { east: 0, north: 0 }
 
 pub fn Spot.moved(self, east: Int, north: Int) -> Spot? {
+  claim (result is not none)
+    == (-farthest <= @east + east <= farthest and -farthest <= @north + north <= farthest)
+  claim if result is some(spot) { spot.east == @east + east and spot.north == @north + north }
+
   Spot { east: try Coordinate.of(@east + east), north: try Coordinate.of(@north + north) }
 }
 
@@ -36,6 +40,15 @@ pub spec fn is_between(from: Spot, middle: Spot, to: Spot) -> Bool {
 
 // The largest number that divides both of a tree's offsets. It's 0 for the spot itself.
 pub fn shared_factor(from: Spot, tree: Spot) -> Int {
+  spec east = tree.east - from.east
+  spec north = tree.north - from.north
+  claim if tree == from { result == 0 } else { divides_both(result, east, north) }
+  claim every factor: Int {
+    if tree != from and factor > result { not divides_both(factor, east, north) }
+  }
+
+  claim (result == 1) == is_visible(from, tree)
+
   (tree.east - from.east).gcd(tree.north - from.north)
 }
 
@@ -43,6 +56,21 @@ pub fn is_visible(from: Spot, tree: Spot) -> Bool {
   claim result == share_no_factor(tree.east - from.east, tree.north - from.north)
 
   are_coprime(tree.east - from.east, tree.north - from.north)
+}
+
+// What the list of blossoming trees says about one of them.
+pub fn verdict(from: Spot, tree: Spot) -> Text {
+  claim (result == "Visible") == is_visible(from, tree)
+  claim if tree != from and not is_visible(from, tree) {
+    result == "Hidden: factor of {shared_factor(from, tree)}"
+  }
+
+  factor = shared_factor(from, tree)
+  match factor {
+    0 => "You're in its place"
+    1 => "Visible"
+    else => "Hidden: factor of {factor}"
+  }
 }
 
 // The visible tree that stands in front of a hidden one.

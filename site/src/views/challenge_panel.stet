@@ -57,12 +57,6 @@ fn hint_text() -> Text {
   "Skip the dark squares. From each, some pink tree's two offsets share a factor of {factors}."
 }
 
-table verdict(shared_factor: Int) -> Text {
-  0    => "You're in its place"
-  1    => "Visible"
-  else => "Hidden: factor of {shared_factor}"
-}
-
 fn face(tree: Spot) {
   way = Avenue.toward(tree.east - visit.spot.east, tree.north - visit.spot.north)
   visit.look(gaze => gaze.face(way))
@@ -79,7 +73,7 @@ view TreeRow(letter: Str, tree: Spot) {
       <b>{letter}</b>
       <span>
         {visit.spot.directions_to(tree)}
-        <small>{verdict(sight.shared_factor(visit.spot, tree))}</small>
+        <small>{sight.verdict(visit.spot, tree)}</small>
       </span>
     </button>
   </li>

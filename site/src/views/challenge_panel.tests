@@ -11,7 +11,7 @@ test "the list says where each tree is, and why it's hidden" {
     "B 4 east, 7 north Visible",
     "C 5 east, 7 north Visible",
   ]
-  expect text_of(tab, "#in-sight") == "2 of 3 visible"
+  expect text_of(tab, "#in-sight") == "2 of 3 visible" and text_of(tab, "li .seen b") == "B | C"
 
   pick_on_map(tab, 5, 7)
   expect tab.texts(css("li")) == [
