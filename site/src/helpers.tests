@@ -47,6 +47,14 @@ pub fn map_color(tab: BrowserTab, east: Int, north: Int, nudge: F64 = 0.0) -> Te
   tab.color_at(css("#map"), x + nudge, y)
 }
 
+// How green a square's grass is. A pale sight line may cross one corner, so this tries two.
+pub fn map_green(tab: BrowserTab, east: Int, north: Int) -> Int {
+  (x, y) = map_point(tab, east, north)
+  left = tab.color_at(css("#map"), x - 10.0, y + 8.0)
+  right = tab.color_at(css("#map"), x + 10.0, y + 8.0)
+  min(left.g, right.g)
+}
+
 pub fn pick_on_map(tab: BrowserTab, east: Int, north: Int) {
   (x, y) = map_point(tab, east, north)
   tab.point_at(css("#map"), x, y)

@@ -1,4 +1,5 @@
 // A challenge: find a spot from which several blossoming trees are all visible.
+import ./factors { divides_both }
 import ./sight { Spot, is_visible }
 
 const fewest_trees = 3
@@ -38,14 +39,16 @@ pub fn Challenge.is_solved_at(self, spot: Spot) -> Bool {
   sees_all(spot, @trees)
 }
 
-// A hint: whether this factor divides both offsets from a spot to one of the trees.
-pub fn Challenge.rules_out(self, spot: Spot, factor: Int) -> Bool {
-  require factor > 1
+// A hint names a factor, and rules out each spot whose two offsets to some tree share that factor.
+pub type Hint = Int where it > 1
+
+pub fn Challenge.rules_out(self, spot: Spot, hints: [Hint]) -> Bool {
+  claim result == any factor in hints {
+    any tree in @trees { divides_both(factor, tree.east - spot.east, tree.north - spot.north) }
+  }
 
   // A hint never steers her away from an answer.
   claim if result { not @is_solved_at(spot) }
 
-  @trees.any(
-    tree => (tree.east - spot.east) % factor == 0 and (tree.north - spot.north) % factor == 0
-  )
+  hints.any(factor => @trees.any(tree => (tree.east - spot.east) % factor == 0 and (tree.north - spot.north) % factor == 0))
 }

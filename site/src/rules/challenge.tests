@@ -28,7 +28,10 @@ test "standing on a blossoming tree's own spot doesn't count as seeing it" {
 
 test "a hint rules out the spots that share its factor with a tree" {
   challenge = Challenge.set(gate, row, spots([(1, 1)])) else panic("it has an answer")
-  expect challenge.rules_out(gate, 2) and not challenge.rules_out(gate, 3)
-  expect challenge.rules_out(Spot { east: 3, north: 5 }, 3)
-  expect not challenge.rules_out(Spot { east: 3, north: 5 }, 2)
+  expect challenge.rules_out(gate, [2]) and not challenge.rules_out(gate, [3])
+  expect challenge.rules_out(Spot { east: 3, north: 5 }, [3])
+  expect not challenge.rules_out(Spot { east: 3, north: 5 }, [2])
+  expect challenge.rules_out(Spot { east: 5, north: 7 }, [2, 3, 5])
+  expect not challenge.rules_out(Spot { east: 5, north: 7 }, [2, 3])
+  expect not challenge.rules_out(gate, [])
 }

@@ -2,12 +2,13 @@
 import json { Json }
 import storage
 import widgets/toasts
+import ../rules/challenge { Hint }
 import ../rules/planner
 import ../rules/sight { Spot, gate }
 import ./visit
 
 // Each hint rules out the spots that one more of these factors spoils.
-const hint_factors = [2, 3, 5]
+const hint_factors: List<Hint> = [2, 3, 5]
 
 pub type Outcome = open | solved | shown
 pub Outcome is Json
@@ -35,14 +36,14 @@ pub live current = planner.numbered(@number, @start)
 var hint_counts = Map<u32, Int>()
 
 live hints_shown = if @outcome == :open { @hint_counts.get(@number) else 0 } else { 0 }
-pub live hints: List<Int> = hint_factors[..@hints_shown]
+pub live hints: List<Hint> = hint_factors[..@hints_shown]
 pub live has_more_hints = @hints.size < hint_factors.size
 
 pub fn take_hint() {
   if @has_more_hints { @hint_counts.get_or_insert(@number, 0) += 1 }
 }
 
-pub fn is_ruled_out(spot: Spot) -> Bool { @hints.any(factor => @current.rules_out(spot, factor)) }
+pub fn is_ruled_out(spot: Spot) -> Bool { @current.rules_out(spot, @hints) }
 
 // Only an open challenge can be solved, so walking to an answer that she was shown doesn't count.
 task check_where_she_stops {

@@ -1,6 +1,6 @@
 // The first challenge's trees are 3 west and 3 north, 4 east and 7 north, and 5 east and 7 north.
-import test_tabs { css, wait }
-import ../helpers { map_color, open_map, pick_on_map, rest, text_of }
+import test_tabs { BrowserTab, css, wait }
+import ../helpers { map_color, map_green, open_map, pick_on_map, rest, text_of }
 
 with test_tabs
 
@@ -85,6 +85,36 @@ test "each hint darkens the spots that one more factor spoils, until the next ch
   tab.click("Next challenge")
   expect tab.is_enabled("Hint")
     and text_of(tab, "#task").starts_with("Find a spot from which all 4")
+}
+
+// How green the grass is on each of the map's 169 squares.
+fn greens(tab: BrowserTab) -> Map<(Int, Int), Int> {
+  var found = Map<(Int, Int), Int>()
+  for east in -6..=6 {
+    for north in -2..=10 { found[(east, north)] = map_green(tab, east, north) }
+  }
+
+  found
+}
+
+test "each hint darkens every square that its factor spoils, and no other" {
+  set_time_limit(120s)
+  tab = open_map()
+  unhinted = greens(tab)
+  var spoiled = Set<(Int, Int)>()
+  for factor in [2, 3, 5] {
+    spoiled_before = spoiled.size
+    for (east, north) in unhinted.keys() {
+      for (x, y) in [(-3, 3), (4, 7), (5, 7)] {
+        if (x - east) % factor == 0 and (y - north) % factor == 0 { spoiled.add((east, north)) }
+      }
+    }
+
+    tab.click("Hint")
+    dark = greens(tab).filter((square, green) => green < (unhinted.get(square) else 0) - 20)
+    expect dark.keys().sorted() == spoiled.keys().sorted()
+    expect spoiled.size > spoiled_before
+  }
 }
 
 test "she can still play when the browser won't save anything" {
