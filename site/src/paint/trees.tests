@@ -1,3 +1,5 @@
+import ../rules/sight { farthest }
+
 fn straight_ahead(camera: Camera) -> Int {
   in_view(camera, 0.02, []).count(tree => tree.place.side.abs() < 0.02)
 }
@@ -18,4 +20,85 @@ test "a blossoming tree is pink, and isn't painted while it's hidden" {
   blossoming = [Spot { east: 12, north: 15 }, Spot { east: 8, north: 14 }]
   pink = in_view(camera, 0.7, blossoming).filter(tree => tree.bloom == :pink)
   expect pink.map(tree => tree.place) == [Place { side: 0.4, depth: 5.0 }]
+}
+
+// A plain model of the view, which shares no code with the camera or the rule. It paces out the
+// ground half a row at a time, and so passes every tree. It keeps those whose crowns reach into
+// the view.
+fn visible_places(heading: F64, zoom: F64, spread: F64) -> List<Place> {
+  (sine, cosine) = (heading.sin(), heading.cos())
+  paces_aside = (84.0 / zoom.sqrt()).to_int_clamped() + 2
+  var passed = Set<(Int, Int)>()
+  for ahead in 0..=(84.0 * zoom.sqrt()).to_int_clamped() + 1 {
+    for aside in -paces_aside..=paces_aside {
+      east = (F64(ahead) * sine + F64(aside) * cosine) / 2.0
+      north = (F64(ahead) * cosine - F64(aside) * sine) / 2.0
+      passed.add((east.round().to_int_clamped(), north.round().to_int_clamped()))
+    }
+  }
+
+  var places = List<Place>()
+  for (east, north) in passed {
+    angle = F64(east).atan2(F64(north)) - heading
+    depth = F64(east).hypot(F64(north)) * angle.cos() / zoom.sqrt()
+    side = angle.tan() * zoom
+    if east.gcd(north) == 1
+        and 0.3 / zoom.sqrt() < depth < 42.0
+        and side.abs() <= spread + 0.3 / depth {
+      // Zooming brings no tree closer than 0.95 of a row.
+      places.push(Place { side, depth: max(depth, min(depth * zoom.sqrt(), 0.95)) })
+    }
+  }
+
+  places
+}
+
+// Those of `places` that aren't among the others.
+fn missing(places: [Place], others: [Place]) -> List<Place> {
+  in_order = others.sorted_by(other => other.side)
+  places.filter(place => {
+    at = in_order.partition_point(other => other.side < place.side - 1e-7)
+    other = in_order.get(at) else return true
+    not (other.side.is_near(place.side, 1e-7) and other.depth.is_near(place.depth, 1e-7))
+  })
+}
+
+fn expect_just_the_visible_trees(camera: Camera, spread: F64) {
+  painted = in_view(camera, spread, [])
+  places = painted.map(tree => tree.place)
+  visible = visible_places(camera.heading, camera.zoom, spread)
+  expect missing(places, visible) == []
+
+  // All that may be left out is the fringe of a tree beside her, whose trunk is far out of view.
+  expect missing(visible.filter(place => place.side.abs() < spread + 0.2), places) == []
+
+  // They go from back to front, and only the haze thins them.
+  expect places.is_sorted_by(place => -place.depth)
+  expect painted.all(tree => tree.opacity.is_near(min((42.0 - tree.place.depth) / 12.0, 1.0), 1e-9))
+}
+
+test "every visible tree in view is painted, and no other, at each zoom and all round" {
+  heading = 0.12 + 0.8 * F64(each(0..8))
+  expect_just_the_visible_trees(Camera { heading, zoom: 2.0.powi(each(0..=14)) }, 0.75)
+}
+
+test "the same holds from any spot, in any window" (
+  east: i16,
+  north: i16,
+  turn: u16,
+  closeness: u8,
+  width: u8,
+) {
+  camera = Camera {
+    spot: Spot { east: 30_000 * Int(east) + 1, north: Int(north) },
+    heading: F64(turn) / 1000.0 - 9.0001,
+    zoom: 2.0.pow(14.0 * F64(closeness) / 255.0),
+  }
+
+  expect_just_the_visible_trees(camera, 0.75 - F64(width) / 400.0)
+}
+
+test "the trees end only at the orchard's edge" {
+  expect straight_ahead(Camera { spot: Spot { east: 0, north: farthest - 1 } }) == 1
+  expect straight_ahead(Camera { spot: Spot { east: 0, north: farthest } }) == 0
 }
