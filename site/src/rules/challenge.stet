@@ -44,11 +44,17 @@ pub type Hint = Int where it > 1
 
 pub fn Challenge.rules_out(self, spot: Spot, hints: [Hint]) -> Bool {
   claim result == any factor in hints {
-    any tree in @trees { divides_both(factor, tree.east - spot.east, tree.north - spot.north) }
+    any tree in @trees {
+      divides_both(factor, tree.east - spot.east, tree.north - spot.north)
+    }
   }
 
   // A hint never steers her away from an answer.
   claim if result { not @is_solved_at(spot) }
 
-  hints.any(factor => @trees.any(tree => (tree.east - spot.east) % factor == 0 and (tree.north - spot.north) % factor == 0))
+  hints.any(
+    factor => @trees.any(
+      tree => (tree.east - spot.east) % factor == 0 and (tree.north - spot.north) % factor == 0
+    )
+  )
 }

@@ -14,6 +14,16 @@ pub fn plot_middle(start: Spot) -> Spot { start.moved(0, 4) else start }
 
 // A challenge's number decides its pattern of trees, so it's the same puzzle for everyone.
 pub fn numbered(number: Int, start: Spot) -> Challenge {
+  // It begins where she stands, unless that's at the orchard's edge.
+  claim if max(start.east.abs(), start.north.abs()) < sight.farthest - 12 { result.start == start }
+
+  // No tree is counted twice, and each has a letter.
+  claim result.trees.all_distinct(tree => tree) and result.trees.size <= letters.size
+
+  // She needn't leave the map to find the trees, or an answer.
+  claim every tree in result.trees { is_within(plot_reach, plot_middle(result.start), tree) }
+  claim is_within(plot_reach, plot_middle(result.start), result.answer)
+
   // At the very edge of the orchard there's no room for a plot.
   has_room = max(start.east.abs(), start.north.abs()) < sight.farthest - 2 * plot_reach
   from = if has_room { start } else { gate }
@@ -26,12 +36,23 @@ pub fn numbered(number: Int, start: Spot) -> Challenge {
 
 // Later challenges have more trees, and each is the most awkward of more candidates.
 fn propose(number: Int, start: Spot, plot: [Spot], edit rng: random.Rng) -> List<Spot> {
+  claim result.all_distinct(tree => tree) and result.size <= letters.size
+  claim every tree in result { is_within(plot_reach, plot_middle(start), tree) }
+
   difficulty = number.clamp(1, 12)
   var free = square(plot_middle(start), plot_reach - 1).filter(tree => is_ahead(start, tree))
   var answers: List<Spot> = plot, trees = List<Spot>()
-  for _ in 0..min(2 + difficulty, letters.size) {
+  for count in 0..min(2 + difficulty, letters.size) {
+    invariant trees.size == count and trees.all_distinct(chosen => chosen)
+    invariant every spot in free {
+      not trees.has(spot) and is_within(plot_reach, plot_middle(start), spot)
+    }
+
+    invariant every spot in trees { is_within(plot_reach, plot_middle(start), spot) }
+
     candidates = rng.sample(free, 2 + difficulty)
     tree = candidates.min_by(candidate => ease(start, answers, candidate)) else break
+    prove free.has(tree)
     answers.retain(spot => is_visible(spot, tree))
     free.retain(other => other != tree)
     trees.push(tree)
@@ -54,7 +75,13 @@ fn ease(start: Spot, answers: [Spot], tree: Spot) -> Int {
   left.size + 20 * left.count(spot => nearby.has(spot))
 }
 
+pub spec fn is_within(reach: Int, middle: Spot, spot: Spot) -> Bool {
+  -reach <= spot.east - middle.east <= reach and -reach <= spot.north - middle.north <= reach
+}
+
 pub fn square(middle: Spot, reach: Int) -> List<Spot> {
+  claim every spot in result { is_within(reach, middle, spot) }
+
   var spots = List<Spot>()
   for north in -reach..=reach {
     for east in -reach..=reach {

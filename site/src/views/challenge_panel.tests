@@ -42,6 +42,26 @@ test "any spot that sees every tree solves it, just once, and the next starts fr
   expect tab.is_disabled("Back to start")
 }
 
+test "a saved challenge comes back with the same trees, measured from its own start" {
+  tab = open_map()
+  tab.store(:local, "challenge", `{"number":13,"start":{"east":20,"north":-1},"solved_before":7}`)
+  tab.reload()
+  tab.click("Map and challenge")
+  expect tab.is_visible("Challenge 13") and text_of(tab, "#solved") == "7 solved"
+  tab.click("Back to start")
+  expect text_of(tab, "#position") == "20 east, 1 south"
+  expect tab.texts(css("li")) == [
+    "A 2 west, 4 north Hidden: factor of 2",
+    "B 1 west, 4 north Visible",
+    "C 0 east, 8 north Hidden: factor of 8",
+    "D 1 east, 8 north Visible",
+    "E 2 east, 8 north Hidden: factor of 2",
+    "F 3 east, 3 north Hidden: factor of 3",
+    "G 3 east, 7 north Visible",
+    "H 5 east, 6 north Visible",
+  ]
+}
+
 test "walking through an answer doesn't solve it" {
   tab = open_map()
   tab.press("a")
