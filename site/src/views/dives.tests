@@ -1,19 +1,41 @@
 import json
-import test_tabs { wait }
+import test_tabs { BrowserTab, wait }
 import ../helpers { open_orchard, rest, text_of }
 
 with test_tabs
+
+// The names on the saved chart, in the order that they were found.
+fn charted(tab: BrowserTab) -> Text {
+  saved = json.parse(tab.stored(:local, "notebook") else "")
+  names =
+    saved.at("avenues").items().map(name => "{name.at("across").int()}/{name.at("along").int()}")
+  names.join(" ")
+}
 
 test "the golden ratio's near misses are the Fibonacci fractions" {
   tab = open_orchard()
   tab.click("Golden ratio")
   wait(25s)
-  saved = json.parse(tab.stored(:local, "notebook") else "")
-  names =
-    saved.at("avenues").items().map(name => "{name.at("across").int()}/{name.at("along").int()}")
-  expect names.join(" ") == "5/3 8/5 13/8 21/13 34/21 55/34 89/55 144/89 233/144 377/233 610/377"
+  expect charted(tab) == "5/3 8/5 13/8 21/13 34/21 55/34 89/55 144/89 233/144 377/233 610/377"
   expect text_of(tab, "#zoom") == "×16,384"
     and tab.attribute("Golden ratio", "aria-pressed") == "false"
+}
+
+// In each, the top squared is within 2 of twice the bottom squared.
+test "root two's near misses end at 577/408" {
+  tab = open_orchard()
+  tab.click("Root two")
+  wait(25s)
+  expect charted(tab) == "7/5 10/7 17/12 41/29 58/41 99/70 239/169 338/239 577/408"
+}
+
+test "pi's near misses end at 355/113, even if she was diving along another direction" {
+  tab = open_orchard()
+  tab.click("Root two")
+  tab.click("Pi")
+  expect text_of(tab, "aside [aria-pressed=true]") == "Pi"
+  wait(25s)
+  expect charted(tab) == "3/1 22/7 355/113"
 }
 
 test "a dive stops at a second press, or when she walks off" {
