@@ -40,3 +40,42 @@ test "zooming in opens narrower avenues between them" {
   expect names(Camera { heading: 0.42, zoom: 4.0 }, 0.2) == "2/5 3/7 4/9 1/2"
   expect names(Camera { heading: pi.atan(), zoom: 4096.0 }, 0.01) == "355/113"
 }
+
+// Tries every direction, where the camera only scans a wedge.
+fn plain_openings(heading: F64, zoom: F64, spread: F64) -> List<(Int, Int)> {
+  longest_stride = 6.0 * zoom.sqrt()
+  reach = longest_stride.to_int_clamped()
+  var found = List<(F64, Int, Int)>()
+  for east in -reach..=reach {
+    for north in -reach..=reach {
+      if F64(east).hypot(F64(north)) > longest_stride { continue }
+      angle = F64(east).atan2(F64(north)) - heading
+      side = angle.tan() * zoom
+      if side.abs() <= spread and angle.cos() > 0.0 and east.gcd(north) == 1 {
+        found.push((side, east, north))
+      }
+    }
+  }
+
+  found.sorted_by(it => it.0).map(((_, east, north)) => (east, north))
+}
+
+test "every avenue that's wide enough is open, and no other, at each zoom and all round" {
+  (heading, zoom) = (0.12 + 0.8 * F64(each(0..8)), 2.0.powi(each(0..=14)))
+  open =
+    Camera { heading, zoom }.openings(0.75).map(it => (Int(it.avenue.east), Int(it.avenue.north)))
+  expect open == plain_openings(heading, zoom, 0.75)
+}
+
+test "the chart's limit is the zoom's, all along the edge" {
+  for across in 1..768 {
+    last_along = (768.0 * 768.0 - F64(across * across)).sqrt().to_int_clamped()
+    for along in [last_along, last_along + 1] {
+      if across.gcd(along) != 1 { continue }
+      way = Avenue.toward(across, along)
+      faced = Camera { heading: way.heading(), zoom: most_zoom }.faced()?.avenue
+      expect can_open(way.fraction()) == (along == last_along)
+      expect (faced == way) == (along == last_along)
+    }
+  }
+}
