@@ -14,6 +14,15 @@ pub data Fork {
   found_above: Int,
 }
 
+// The page never saves an avenue twice, but what it reads back may have been edited.
+pub fn once_each(saved: [Fraction]) -> List<Fraction> {
+  claim result.all_distinct(name => name)
+  claim every name in saved { result.has(name) }
+  claim every name in result { saved.has(name) }
+
+  Set.of(saved).keys()
+}
+
 pub fn forks(base: Branch, found: [Fraction]) -> List<Fork> {
   var sheet = List<Fork>(), row: List<Branch> = [base]
   for level in 0..=sheet_height {

@@ -3,6 +3,7 @@ import json { Json }
 import storage
 import ../motion/camera
 import ../rules/avenue { Fraction }
+import ../rules/chart { once_each }
 import ./visit
 
 data Notebook { avenues: List<Fraction> = [] }
@@ -10,9 +11,9 @@ Notebook is Json
 
 live saved = storage.slot("notebook", Notebook {})
 
-pub live charted = @saved.value.avenues.filter(camera.can_open)
+pub live charted = once_each(@saved.value.avenues.filter(camera.can_open))
 
-fn chart(name: Fraction) {
+fn record(name: Fraction) {
   if @charted.has(name) { return }
   @saved.change(it => if not it.avenues.has(name) { it.avenues.push(name) })
 }
@@ -20,7 +21,7 @@ fn chart(name: Fraction) {
 task chart_where_she_stops {
   restart on visit.settled_on
 
-  chart(visit.settled_on else return)
+  record(visit.settled_on else return)
 }
 
 pub fn start_over() { @saved.set(Notebook {}) }

@@ -62,6 +62,19 @@ test "a saved name is never shown if it isn't in lowest terms, or can't have bee
   }
 }
 
+test "an avenue that's saved twice is counted once, and the rest of the chart is kept" {
+  tab = open_orchard()
+  (half, sixth) = (`{"across":1,"along":2}`, `{"across":1,"along":6}`)
+  tab.store(:local, "notebook", `{"avenues":[` + "{half},{sixth},{half},{sixth}" + `]}`)
+  tab.reload()
+  expect text_of(tab, "h2") == "2 avenues found"
+  expect flowers(tab) == "1 2" and text_of(tab, ".more") == "+1"
+
+  tab.click("Find 3/1")
+  rest()
+  expect text_of(tab, "h2") == "3 avenues found" and flowers(tab) == "1 2 | 3 1"
+}
+
 test "the chart runs from left to right, and a bud keeps her in the same quarter" {
   tab = open_orchard()
   lefts = ["1/3", "1/2", "1/1", "2/1", "3/1"].map(name => tab.bounding_box("Find {name}").x)
