@@ -1,35 +1,21 @@
 // The challenge that the visitor is on, which the browser keeps for her next visit.
-import json { Json }
 import storage
 import widgets/toasts
 import ../rules/challenge { Hint }
 import ../rules/planner
-import ../rules/sight { Spot, gate }
+import ../rules/progress { Progress }
+import ../rules/sight { Spot }
 import ./visit
 
 // Each hint rules out the spots that one more of these factors spoils.
 const hint_factors: List<Hint> = [2, 3, 5]
 
-pub type Outcome = open | solved | shown
-pub Outcome is Json
-
-// The trees aren't saved. They're planned again, so even a saved challenge has had its answer
-// found.
-data Progress {
-  number: u32 = 1,
-  start: Spot = gate,
-  outcome: Outcome = :open,
-  solved_before: u32 = 0,
-} where solved_before < number
-
-Progress is Json
-
-live saved = storage.slot("challenge", Progress {})
+live saved = storage.slot("challenge", Progress())
 live start = @saved.value.start
 
 pub live number = @saved.value.number
 pub live outcome = @saved.value.outcome
-pub live solved_count = @saved.value.solved_before + (if @outcome == :solved { 1 } else { 0 })
+pub live solved_count = @saved.value.solved_count()
 pub live current = planner.numbered(@number, @start)
 
 // How many hints she has asked for, by the challenge's number.
@@ -45,13 +31,13 @@ pub fn take_hint() {
 
 pub fn is_ruled_out(spot: Spot) -> Bool { @current.rules_out(spot, @hints) }
 
-// Only an open challenge can be solved, so walking to an answer that she was shown doesn't count.
 task check_where_she_stops {
   run while visit.has_arrived
   restart on visit.spot
 
-  if @outcome == :open and @current.is_solved_at(visit.spot) {
-    @saved.set(Progress { ..@saved.value, outcome: :solved })
+  next = @saved.value.after_stopping(@current, visit.spot)
+  if next != @saved.value {
+    @saved.set(next)
     celebrate()
   }
 }
@@ -64,19 +50,19 @@ pub action celebrate() {
 }
 
 pub fn show_answer() {
-  if @outcome == :open { @saved.set(Progress { ..@saved.value, outcome: :shown }) }
+  @saved.set(@saved.value.after_being_shown())
   visit.walk_to(@current.answer)
 }
 
 pub fn begin_next() {
   if @outcome == :open { return }
-  @saved.set(Progress { number: @number + 1, start: visit.spot, solved_before: @solved_count })
+  @saved.set(@saved.value.after_moving_on(visit.spot))
 
   // The new trees are to the north.
   visit.look(gaze => gaze.aim(visit.first_heading, 1.0))
 }
 
 pub fn start_over() {
-  @saved.set(Progress {})
+  @saved.set(Progress())
   @hint_counts = Map()
 }

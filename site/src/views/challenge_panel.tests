@@ -80,6 +80,28 @@ test "she can be shown an answer, which doesn't count as solving it" {
   expect tab.is_visible("Challenge 2") and text_of(tab, "#solved") == "0 solved"
 }
 
+// Each spot is measured from its challenge's start, so this needs the map to move on too.
+test "the count carries on through a run of challenges, and leaves out one that she was shown" {
+  set_time_limit(120s)
+  tab = open_map()
+  var counts = List<Text>()
+  answers: List<(Int, Int)?> = [(-1, 0), (6, 9), none, (5, -2)]
+  for answer in answers {
+    if answer is some((east, north)) {
+      pick_on_map(tab, east, north)
+    } else {
+      tab.click("Show me")
+      rest()
+    }
+
+    tab.click("Next challenge")
+    counts.push(text_of(tab, "#solved"))
+  }
+
+  expect counts == ["1 solved", "2 solved", "2 solved", "3 solved"]
+  expect tab.is_visible("Challenge 5")
+}
+
 test "two tabs that solve it together count it once" {
   (first, second) = (open_map(), open_map())
   first.press("a")
