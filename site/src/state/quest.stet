@@ -31,15 +31,23 @@ pub fn take_hint() {
 
 pub fn is_ruled_out(spot: Spot) -> Bool { @current.rules_out(spot, @hints) }
 
+// A tab that was asleep may have missed another's saves. Then this catches up and returns false,
+// so that she doesn't lose what she solved there.
+fn save(next: Progress) -> Bool {
+  seen = @saved.value
+  @saved.change(newest => {
+    if newest != seen { return false }
+    newest = next
+    true
+  })
+}
+
 task check_where_she_stops {
   run while visit.has_arrived
   restart on visit.spot
 
   next = @saved.value.after_stopping(@current, visit.spot)
-  if next != @saved.value {
-    @saved.set(next)
-    celebrate()
-  }
+  if next != @saved.value and save(next) { celebrate() }
 }
 
 pub action celebrate() {
@@ -50,13 +58,11 @@ pub action celebrate() {
 }
 
 pub fn show_answer() {
-  @saved.set(@saved.value.after_being_shown())
-  visit.walk_to(@current.answer)
+  if save(@saved.value.after_being_shown()) { visit.walk_to(@current.answer) }
 }
 
 pub fn begin_next() {
-  if @outcome == :open { return }
-  @saved.set(@saved.value.after_moving_on(visit.spot))
+  if @outcome == :open or not save(@saved.value.after_moving_on(visit.spot)) { return }
 
   // The new trees are to the north.
   visit.look(gaze => gaze.aim(visit.first_heading, 1.0))

@@ -112,6 +112,17 @@ test "two tabs that solve it together count it once" {
   expect second.is_visible("Challenge 2") and text_of(second, "#solved") == "1 solved"
 }
 
+test "a tab that slept through another's progress doesn't save over it" {
+  tab = open_map()
+  press = each("a", "Show me", "Next challenge")
+  if press == "Next challenge" { pick_on_map(tab, -1, 0) }
+  tab.store(:local, "challenge", `{"number":6,"solved_before":5}`, is_heard: false)
+  if press == "a" { tab.press(press) } else { tab.click(press) }
+  rest()
+  expect tab.is_visible("Challenge 6") and text_of(tab, "#solved") == "5 solved"
+  expect tab.is_visible("Show me") and tab.count(css(".petals")) == 0
+}
+
 test "each hint darkens the spots that one more factor spoils, until the next challenge" {
   tab = open_map()
 
@@ -164,4 +175,6 @@ test "she can still play when the browser won't save anything" {
   tab.set_storage_full(true)
   pick_on_map(tab, -1, 0)
   expect text_of(tab, "#solved") == "1 solved"
+  tab.click("Next challenge")
+  expect tab.is_visible("Challenge 2") and text_of(tab, "#solved") == "1 solved"
 }

@@ -51,6 +51,14 @@ test "two tabs fill the same chart" {
   expect flowers(first) == "1 2 | 3 1" and flowers(second) == "1 2 | 3 1"
 }
 
+test "a tab that slept through another's find doesn't save over it" {
+  tab = open_orchard()
+  tab.store(:local, "notebook", `{"avenues":[{"across":1,"along":2}]}`, is_heard: false)
+  tab.click("Find 3/1")
+  rest()
+  expect flowers(tab) == "1 2 | 3 1"
+}
+
 test "a saved name is never shown if it isn't in lowest terms, or can't have been found" {
   tab = open_orchard()
   for (along, heading) in [
