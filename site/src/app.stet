@@ -2,6 +2,7 @@
 import widgets/dialog
 import widgets/toasts
 import widgets/tooltips
+import ./state/notebook
 import ./state/quest
 import ./views/caption { Caption }
 import ./views/commands
@@ -9,6 +10,10 @@ import ./views/petals { Petals }
 import ./views/scene { Scene }
 import ./views/side_panel { SidePanel }
 import ./views/toolbar { Toolbar }
+
+// Starting over can't be undone, so no handler does it until she has said yes.
+claim before notebook.start_over() { dialog.confirm returned true }
+claim before quest.start_over() { dialog.confirm returned true }
 
 view Page() {
   <main class="light" on.keydown={commands.press(event)}>

@@ -22,10 +22,11 @@ pub table Command | label: Str                 | keys: Str {
   east            | "Step east"                | "d"
 }
 
-pub const listed = Command.all.map(command => bind(command, command.keys))
+// These never change. As constants, they'd hold up the proof of the claims in app.stet.
+pub live listed = Command.all.map(command => bind(command, command.keys))
 
 // On most keyboards + needs Shift, and shares its key with =.
-const all = listed + [bind(:zoom_in, "shift+plus"), bind(:zoom_in, "=")]
+live all = @listed + [bind(:zoom_in, "shift+plus"), bind(:zoom_in, "=")]
 
 fn bind(command: Command, keys: Str) -> shortcuts.Command<Command> {
   shortcuts.Command { id: command, label: command.label, keys }
@@ -33,7 +34,7 @@ fn bind(command: Command, keys: Str) -> shortcuts.Command<Command> {
 
 var listener = shortcuts.Listener()
 
-pub fn press(key: KeyEvent) { run_by_key(@listener.press(key, all) else return, key) }
+pub fn press(key: KeyEvent) { run_by_key(@listener.press(key, @all) else return, key) }
 
 pub fn run_by_key(command: Command, key: KeyEvent) {
   if not key.repeat or can_repeat(command) { run(command) }

@@ -41,3 +41,9 @@ test "starting over brings the chart back to its trunk" {
   for button in ["Help", "Start over", "Clear it all"] { tab.click(button) }
   expect tab.is_visible("No avenues yet") and tab.is_visible("Find 1/1")
 }
+
+test "starting over takes back the hints" {
+  tab = open_map()
+  for button in ["Hint", "Help", "Start over", "Clear it all"] { tab.click(button) }
+  expect text_of(tab, "#task").starts_with("Find a spot from which all 3")
+}
