@@ -43,6 +43,8 @@ pub fn Avenue.fraction(self) -> Fraction {
 
 // The avenue of this name in the same quarter of the compass as a heading.
 pub fn Fraction.avenue_near(self, heading: F64) -> Avenue {
+  claim result.fraction() == self
+
   Avenue {
     east: if heading.sin() < -1e-9 { -@across } else { @across },
     north: if heading.cos() < -1e-9 { -@along } else { @along },

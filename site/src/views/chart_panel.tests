@@ -87,9 +87,21 @@ test "the chart runs from left to right, and a bud keeps her in the same quarter
   tab = open_orchard()
   lefts = ["1/3", "1/2", "1/1", "2/1", "3/1"].map(name => tab.bounding_box("Find {name}").x)
   expect lefts == lefts.sorted()
+  expect tab.bounding_box("Find 0/1").x < lefts[2] < tab.bounding_box("Find 1/0").x
 
   drag_round(tab, -0.5)
   tab.click("Find 1/1")
   rest()
   expect text_of(tab, "#bearing") == "315°"
+}
+
+test "the narrowest avenue can be found from its bud, and the bud above it can't be picked" {
+  tab = open_orchard()
+  tab.store(:local, "notebook", `{"avenues":[{"across":1,"along":766}]}`)
+  tab.click("Climb above 1/5")
+  tab.click("Find 1/767")
+  rest()
+  expect text_of(tab, "#avenue") == "1/767" and flowers(tab) == "1 766 | 1 767"
+  expect text_of(tab, ".sign[aria-current=true]") == "1/767"
+  expect tab.is_disabled("Find 1/768")
 }

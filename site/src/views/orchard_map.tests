@@ -21,12 +21,34 @@ test "the map shows which trees are hidden from wherever she walks" {
   expect map_row(tab, 10) == "oo.oo.oo.oo.o"
 }
 
+test "the map is right on every side of her" {
+  tab = open_map()
+
+  // The three sight lines are clear from here, so they cross no tree.
+  pick_on_map(tab, -2, 2)
+  var wrong = List<(Int, Int)>()
+  for east in -6..=6 {
+    for north in -2..=10 {
+      if [(-2, 2), (-3, 3), (4, 7), (5, 7)].has((east, north)) { continue }
+      is_white = map_color(tab, east, north).r > 200
+      if is_white != ((east + 2).gcd(north - 2) == 1) { wrong.push((east, north)) }
+    }
+  }
+
+  expect wrong == []
+}
+
 test "the map follows her when she walks off its edge" {
   tab = open_map()
   for _ in 0..8 { tab.press("d") }
   rest()
   pick_on_map(tab, 0, 0)
   expect text_of(tab, "#position") == "2 east, 0 north"
+
+  for _ in 0..5 { tab.press("s") }
+  rest()
+  pick_on_map(tab, 0, 0)
+  expect text_of(tab, "#position") == "0 east, 3 south"
 }
 
 test "an arrow that changes the tab doesn't turn her too" {
