@@ -19,6 +19,9 @@ test "the arrow keys turn, round past north" {
   for _ in 0..6 { tab.press("left") }
   rest()
   expect text_of(tab, "#bearing") == "355°"
+  for _ in 0..7 { tab.press("right") }
+  rest()
+  expect text_of(tab, "#bearing") == "9°"
 }
 
 test "zooming stops at its limits" {
@@ -115,4 +118,24 @@ test "a held key walks at her own pace" {
   rest()
   tab.key_repeat("up")
   expect text_of(tab, "#position") == "0 east, 2 north"
+}
+
+test "a held key keeps zooming, but doesn't flick a switch" {
+  tab = open_orchard()
+  for key in ["=", "t"] {
+    tab.key_down(key)
+    tab.key_repeat(key)
+    tab.key_up(key)
+  }
+
+  expect text_of(tab, "#zoom") == "×4.0" and tab.attribute("Turn slowly", "aria-pressed") == "true"
+}
+
+test "walking stops a billion rows out" {
+  tab = open_orchard()
+  tab.store(:local, "spot", `{"east":999999999,"north":-1000000000}`)
+  tab.reload()
+  for key in ["d", "d", "s"] { tab.press(key) }
+  rest()
+  expect text_of(tab, "#position") == "1000000000 east, 1000000000 south"
 }

@@ -1,3 +1,4 @@
+import math { pi }
 import ../rules/sight { farthest }
 
 fn straight_ahead(camera: Camera) -> Int {
@@ -7,6 +8,7 @@ fn straight_ahead(camera: Camera) -> Int {
 test "from a planting spot, only the first tree of a line is painted" {
   expect straight_ahead(Camera {}) == 1
   expect straight_ahead(Camera { drift_east: 0.01 }) == 41
+  expect straight_ahead(Camera { drift_north: 0.01, heading: pi / 2.0 }) == 41
 }
 
 test "no painted tree is exactly behind another" (spot: Spot, turn: u8, doublings: u8) {

@@ -42,6 +42,17 @@ test "any spot that sees every tree solves it, just once, and the next starts fr
   expect tab.is_disabled("Back to start")
 }
 
+test "the next challenge turns her to face its trees" {
+  tab = open_map()
+  pick_on_map(tab, -1, 0)
+  tab.click(css("li:last-child button"))
+  rest()
+  expect text_of(tab, "#bearing") == "41°"
+  tab.click("Next challenge")
+  rest()
+  expect text_of(tab, "#bearing") == "7°" and text_of(tab, "#zoom") == "×1.0"
+}
+
 test "a saved challenge comes back with the same trees, measured from its own start" {
   tab = open_map()
   tab.store(:local, "challenge", `{"number":13,"start":{"east":20,"north":-1},"solved_before":7}`)

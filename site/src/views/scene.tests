@@ -1,5 +1,5 @@
-import test_tabs { BrowserTab }
-import ../helpers { open_orchard, orchard, rest }
+import test_tabs { BrowserTab, wait }
+import ../helpers { open_orchard, orchard, rest, text_of, x_of }
 
 with test_tabs
 
@@ -37,4 +37,40 @@ test "each visible tree's trunk reaches the canvas, as far back as one is a pixe
 
   expect unpainted == [] and trunks > 30
   expect not is_bark(tab, 40.0, 690.0)
+}
+
+test "a visible pink tree shows through the crown in front of it" {
+  tab = open_orchard()
+  tab.store(:local, "challenge", `{"number":8}`)
+
+  // This line crosses the crown of F, at (2, 9), which is behind those at (1, 4) and (1, 5).
+  colors = List.filled_by(20, i => tab.color_at(orchard, 500.0 + F64(i), 392.0))
+  expect colors.count(color => color.r > color.g + 40) >= 15
+}
+
+test "the wheel zooms about the tree under the pointer" {
+  tab = open_orchard()
+
+  // This leaves her between avenues, so she isn't drawn onto one afterward.
+  before = tab.bounding_box("Face 0/1 north").x
+  tab.scroll_by("Face 0/1 north", 0.0, -200.0)
+  rest()
+  expect tab.is_enabled("Zoom out")
+  expect tab.bounding_box("Face 0/1 north").x.is_near(before, 1.0)
+}
+
+test "a flick carries on the way that she was turning" {
+  tab = open_orchard()
+  tab.point_at(orchard, x_of(tab, 0.1), 200.0)
+  tab.pointer_down()
+  for side in [0.075, 0.05, 0.025, 0.0] {
+    wait(10ms)
+    tab.point_at(orchard, x_of(tab, side), 200.0)
+  }
+
+  tab.pointer_up()
+  rest()
+
+  // The drag alone would end at 13°.
+  expect text_of(tab, "#bearing") == "23°"
 }
