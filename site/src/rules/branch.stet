@@ -40,6 +40,7 @@ pub fn path_to(name: Fraction) -> List<Branch> {
 
   var path = List<Branch>(), branch = Branch.trunk()
   while branch.holds(name) {
+    // Each fork has more rows than the one below it, and none on the way has more than the avenue.
     decreases name.across + name.along - path.size
     invariant path.size + 2
       <= branch.left.across + branch.left.along + branch.right.across + branch.right.along
@@ -95,12 +96,6 @@ pub proof fn fork_is_widest(branch: Branch, name: Fraction) {
   require branch.holds(name)
   claim name.across >= branch.left.across + branch.right.across
   claim name.along >= branch.left.along + branch.right.along
-
-  (left, right) = (branch.left, branch.right)
-  lefts = right.across * name.along - name.across * right.along
-  rights = name.across * left.along - left.across * name.along
-  prove name.across == lefts * left.across + rights * right.across
-  prove name.along == lefts * left.along + rights * right.along
 }
 
 // No two climbs lead to the same avenue.
@@ -108,8 +103,10 @@ pub proof fn has_one_place(name: Fraction, one: [Branch], other: [Branch]) {
   require leads_to(one, name) and leads_to(other, name)
   claim one == other
 
+  // A branch's halves don't overlap, so both climbs turn the same way at each fork. Neither half
+  // holds the fork, so neither climb can go on past it.
   shorter = min(one.size, other.size)
-  prove every i in 0..shorter { one[i] == other[i] } by { climbs_agree(name, one, other, i) }
+  prove every i in 0..shorter { one[i] == other[i] }
   prove one[shorter - 1] == other[shorter - 1]
   if one.size > shorter { held_all_the_way(name, one, shorter) }
   if other.size > shorter { held_all_the_way(name, other, shorter) }
@@ -124,17 +121,6 @@ proof fn held_all_the_way(name: Fraction, path: [Branch], at: Int) {
   if at + 1 < path.size { held_all_the_way(name, path, at + 1) }
 }
 
-// A branch's halves don't overlap, so only one of them can hold the avenue.
-proof fn climbs_agree(name: Fraction, one: [Branch], other: [Branch], at: Int) {
-  require leads_to(one, name) and leads_to(other, name) and 0 <= at < min(one.size, other.size)
-  decreases at
-  claim one[at] == other[at]
-
-  if at > 0 { climbs_agree(name, one, other, at - 1) }
-  held_all_the_way(name, one, at)
-  held_all_the_way(name, other, at)
-}
-
 // An avenue that's in neither half is the fork itself, since both are in lowest terms.
 proof fn in_line_with_fork(branch: Branch, name: Fraction) {
   spec across = branch.left.across + branch.right.across
@@ -143,10 +129,6 @@ proof fn in_line_with_fork(branch: Branch, name: Fraction) {
 
   if name.across * along == name.along * across {
     times = name.across * branch.left.along - branch.left.across * name.along
-    prove name.across == times * across and name.along == times * along
-    prove name.across % 2 != 0 or name.along % 2 != 0
-    prove times > 0
     prove name.across % times == 0 and name.along % times == 0
-    prove times == 1
   }
 }

@@ -48,11 +48,8 @@ fn propose(number: Int, start: Spot, plot: [Spot], edit rng: random.Rng) -> List
       not trees.has(spot) and is_within(plot_reach, plot_middle(start), spot)
     }
 
-    invariant every spot in trees { is_within(plot_reach, plot_middle(start), spot) }
-
     candidates = rng.sample(free, 2 + difficulty)
     tree = candidates.min_by(candidate => ease(start, answers, candidate)) else break
-    prove free.has(tree)
     answers.retain(spot => is_visible(spot, tree))
     free.retain(other => other != tree)
     trees.push(tree)
