@@ -24,26 +24,60 @@ It's written in Stet, whose pages are experimental. It has only been tried in Ch
 **From a planting spot, a tree is visible exactly when its row and column offsets share no factor
 above one.** That's proved of the function that the scene, the map and the challenges all ask. It's
 also proved that this agrees with geometry: no tree stands on the line to a visible tree, and every
-hidden tree has a visible one on the line in front of it.
+hidden tree has a visible one on the line in front of it. The list's verdict on a tree is proved to
+be "Visible" exactly when it is, and to give a hidden one's greatest shared factor.
 
 **Avenues are named in lowest terms.** It's proved that every avenue and every fraction is in lowest
 terms, that reducing a direction doesn't change it, and that one line of trees never has two
-fractions. It's proved too that each fork of the chart is its two neighbors' tops and bottoms added
-up. A saved fraction is checked as it's read.
+fractions.
+
+**Each avenue has just one place on the chart.** It's proved that each fork is its two neighbors'
+tops and bottoms added up, that exactly one climb from the trunk leads to each avenue, and that the
+search for that climb always finds it. 0/1 and 1/0 have no fork, and lie on the ground. Dropping the
+repeats from a saved list is proved to leave each of its avenues exactly once.
 
 **A challenge is set only after a spot that solves it has been found.** It's proved that every
-challenge holds such a spot, has at least three trees, and isn't solved where it starts. It's also
-proved that the search finds an answer if its plot has one, that any spot that sees every tree counts
-as an answer and no other does, and that a hint never rules out an answer.
+challenge holds such a spot, and isn't solved where it starts. A numbered one has from three to eight
+different trees, and they and an answer lie in its plot of 13 rows by 13. It begins at the spot that
+it's given, unless that's within 12 rows of the orchard's edge. It's also proved that the search finds
+an answer if the spots that it tries include one, and that any spot that sees every tree counts as an
+answer and no other does.
+
+**Hints rule out just the spots that their factors spoil,** and so never an answer. That's proved for
+any list of factors.
+
+**A solved challenge counts once, and one that you were shown doesn't count.** That's proved of each
+of the three steps: stopping on a spot, being shown an answer, and moving on.
+
+**Starting over waits for a yes.** It's proved that no handler calls the functions that clear the
+chart and the challenges until a dialog has been confirmed. That rests on Stet's experimental model
+of a page.
 
 ## What's only tested
 
-- Everything that's drawn or written: the scene, the signs, the map, the chart and the list of trees,
-  including the factor that it gives for a hidden one.
-- Turning, zooming and walking, and finding which trees and avenues are in view.
-- That planning a challenge ends, that its trees are all different, and that later ones are harder.
-- That each avenue has just one place on the chart.
-- Saving, the count of solved challenges, and use from two tabs.
+Apart from that last one, the proofs stop at the edge of rules/. That the page gives those functions
+the right values, and shows their answers, is only tested.
+
+- **The scene.** At each doubling of the zoom and in eight directions, the trees to paint and the open
+  avenues are compared with plain models, so none is missing and none is extra. In two views, the
+  nearer trunks are read back from the canvas. Shapes and colors are only spot-checked.
+- **The map and the hints.** Its trees are read back on every side, and all 169 squares after each of
+  the hints 2, 3 and 5.
+- **The chart's sheets.** Each avenue that zooming can open is tried, and flowers once on its sheet,
+  in the right place. Climbing reaches every flower of a generated chart.
+- **The planner.** The first 300 challenges are all planned, and all differ. Numbers 8 to 13 have far
+  fewer answers than the first. Nothing proves that planning ends for every number.
+- **That a saved challenge keeps its trees.** They're planned again from its number, so
+  planner.tests pins 15 patterns. If one changes, so does a visitor's challenge in progress.
+- **The three dives,** by the near misses that each one charts.
+- All other words and signs, and turning, zooming and walking.
+- Saving, a full storage, and use from two tabs, including one that missed the other's saves.
+
+## What's checked as it runs
+
+What's saved is checked as it's read. A chart with a fraction that isn't in lowest terms, a spot
+outside the orchard, or more solved challenges than were set, is treated as if it hadn't been saved.
+An avenue that's too narrow ever to have been found is left off the chart.
 
 ## Choices that the brief left open
 
@@ -56,6 +90,8 @@ as an answer and no other does, and that a hint never rules out an answer.
   through the crowns in front of it. Distant trees fade into haze until you zoom in.
 - Zooming widens gaps faster than it thickens trunks, which no real lens does. It stops at ×16,384,
   which opens avenues whose trees are up to 768 rows apart. Walking stops a billion rows out.
+- Challenges gain a tree up to the sixth, and are chosen more awkwardly up to the twelfth. Later ones
+  are new puzzles, but no harder.
 - A challenge is solved by stopping on an answer. One that you were shown isn't counted.
 - The chart, the challenge and your spot are kept in the browser. Help has a button to start over.
 
