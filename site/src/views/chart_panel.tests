@@ -105,3 +105,13 @@ test "the narrowest avenue can be found from its bud, and the bud above it can't
   expect text_of(tab, ".sign[aria-current=true]") == "1/767"
   expect tab.is_disabled("Find 1/768")
 }
+
+test "one saved fraction that isn't in lowest terms doesn't cost her the rest of the chart" {
+  tab = open_orchard()
+  tab.store(:local, "notebook", `{"avenues":[{"across":1,"along":2},{"across":2,"along":6}]}`)
+  tab.reload()
+  tab.click("Find 3/1")
+  rest()
+  tab.reload()
+  expect flowers(tab) == "1 2 | 3 1"
+}
