@@ -115,3 +115,24 @@ test "one saved fraction that isn't in lowest terms doesn't cost her the rest of
   tab.reload()
   expect flowers(tab) == "1 2 | 3 1"
 }
+
+const damaged_entries: List<Text> = [
+  `{"across":2,"along":6}`, `{"across":0,"along":0}`, `{"across":-1,"along":3}`,
+  `{"across":1,"along":2000000001}`, `{"across":1,"along":1e400}`, `{"across":1.5,"along":2}`,
+  `{"across":"1","along":3}`, `{"across":1}`, `"1/3"`, `[]`, `null`,
+]
+
+test "any damaged entry, anywhere in the saved chart, costs her only that entry" {
+  set_time_limit(120s)
+  tab = open_orchard()
+  for damaged in damaged_entries {
+    for place in 0..=2 {
+      var entries: List<Text> = [`{"across":1,"along":2}`, `{"across":3,"along":1}`]
+      entries.insert(place, damaged)
+      tab.store(:local, "notebook", none)
+      expect flowers(tab) == ""
+      tab.store(:local, "notebook", `{"avenues":[` + entries.join(",") + `]}`)
+      expect flowers(tab) == "1 2 | 3 1" and text_of(tab, "h2") == "2 avenues found"
+    }
+  }
+}
