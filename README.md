@@ -75,9 +75,10 @@ the right values, and shows their answers, is only tested.
 
 ## What's checked as it runs
 
-What's saved is checked as it's read. A chart with a fraction that isn't in lowest terms, a spot
-outside the orchard, or more solved challenges than were set, is treated as if it hadn't been saved.
-An avenue that's too narrow ever to have been found is left off the chart.
+What's saved is checked as it's read. An avenue that's damaged, isn't in lowest terms, or is too narrow
+ever to have been found is left off the chart, and the others are kept. A chart that isn't a JSON list,
+a spot outside the orchard, or more solved challenges than were set, is treated as if it hadn't been
+saved.
 
 ## Choices that the brief left open
 

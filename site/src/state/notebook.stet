@@ -7,9 +7,17 @@ import ../rules/chart { once_each }
 import ./visit
 
 data Notebook { avenues: List<Fraction> = [] }
-Notebook is Json
+Notebook is Json { is_saved = true }
 
-live saved = storage.slot("notebook", Notebook {})
+// If it can't be read whole, each avenue is read by itself, so she loses only the damaged ones.
+fn read_notebook(text: Str) -> Notebook? {
+  if json.try_decode<Notebook>(text) is some(whole) { return whole }
+  document = json.parse(text) catch _ { return none }
+  entries = try document.at("avenues").as_list()
+  Notebook { avenues: entries.list().filter_map(entry => json.try_decode<Fraction>(entry.json())) }
+}
+
+live saved = storage.slot("notebook", Notebook {}, from_text: read_notebook)
 
 pub live charted = once_each(@saved.value.avenues.filter(camera.can_open))
 
