@@ -136,3 +136,13 @@ test "any damaged entry, anywhere in the saved chart, costs her only that entry"
     }
   }
 }
+
+test "a tab that slept through starting over still saves an avenue that she finds again" {
+  tab = open_orchard()
+  tab.store(:local, "notebook", `{"avenues":[{"across":1,"along":2}]}`)
+  tab.store(:local, "notebook", `{"avenues":[]}`, is_heard: false)
+  tab.click("Revisit 1/2")
+  rest()
+  tab.reload()
+  expect flowers(tab) == "1 2"
+}
