@@ -146,3 +146,23 @@ test "a tab that slept through starting over still saves an avenue that she find
   tab.reload()
   expect flowers(tab) == "1 2"
 }
+
+// A saved chart of the avenues that go one row across for each of these many along.
+fn saved_chart(alongs: [Int]) -> Text {
+  `{"avenues":[` + alongs.map(along => `{"across":1,"along":` + "{along}" + `}`).join(",") + `]}`
+}
+
+test "a find is added to the chart as it's saved now, whichever one the tab last saw" {
+  set_time_limit(120s)
+  charts: List<List<Int>> = [[], [3], [2, 3]]
+  (last_seen, newest) = (charts[each(0..3)], charts[each(0..3)])
+  tab = open_orchard()
+  tab.store(:local, "notebook", saved_chart(last_seen))
+  tab.store(:local, "notebook", saved_chart(newest), is_heard: false)
+  tab.click("Face 1/2 north-east")
+  rest()
+
+  expected = if newest.has(2) { newest } else { newest + [2] }
+  expect tab.stored(:local, "notebook") == saved_chart(expected)
+  expect flowers(tab) == expected.sorted().map(along => "1 {along}").join(" | ")
+}
