@@ -21,8 +21,8 @@ live saved = storage.slot("notebook", Notebook {}, from_text: read_notebook)
 
 pub live charted = once_each(@saved.value.avenues.filter(camera.can_open))
 
+// Only the newest save says whether she has it, since a tab that was asleep may have an old chart.
 fn record(name: Fraction) {
-  if @charted.has(name) { return }
   @saved.change(it => if not it.avenues.has(name) { it.avenues.push(name) })
 }
 
