@@ -74,3 +74,20 @@ test "a narrow avenue stays open while she walks down it" {
   rest()
   expect text_of(tab, "#position") == "3 east, 8 north" and text_of(tab, "#avenue") == "3/8"
 }
+
+// A bud zooms until its avenue is 3 deep, so two steps back out leave it exactly 6 deep.
+test "the arrows come back to an avenue that's only just open" {
+  tab = open_orchard()
+  for button in [
+    "Find 3/8",
+    "Zoom out",
+    "Zoom out",
+    "Next avenue to the right",
+    "Next avenue to the left",
+  ] {
+    tab.click(button)
+    rest()
+  }
+
+  expect text_of(tab, ".caption strong") == "3 rows across for every 8 along"
+}
