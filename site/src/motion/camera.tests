@@ -79,3 +79,18 @@ test "the chart's limit is the zoom's, all along the edge" {
     }
   }
 }
+
+test "turning never opens or closes an avenue in view, even one that's exactly on the limit" (
+  east: i8,
+  north: i8,
+) {
+  if east == 0 and north == 0 { return }
+  way = Avenue.toward(east, north)
+  zoom = zoom_for(way, open_depth)
+  is_open = [0.0, 1e-9, -0.01, 0.2, -0.7].map(side => {
+    heading = way.heading() - (side / zoom).atan()
+    Camera { heading, zoom }.openings(0.75).any(opening => opening.avenue == way)
+  })
+
+  expect is_open.all(it => it == is_open[0])
+}
