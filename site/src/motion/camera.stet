@@ -87,7 +87,9 @@ pub data Opening { avenue: Avenue, side: F64 }
 // From left to right. Avenues are directions, so it doesn't matter where the eye is.
 pub fn Camera.openings(self, spread: F64) -> List<Opening> {
   var found = List<Opening>()
-  for tree in Camera { heading: @heading, zoom: @zoom }.trees_within(spread, open_depth) {
+
+  // The scan rounds differently at each heading, so it overshoots, and `depth_of` decides.
+  for tree in Camera { heading: @heading, zoom: @zoom }.trees_within(spread, open_depth + 1e-6) {
     if tree.east.gcd(tree.north) != 1 { continue }
     opening = Opening { avenue: Avenue.toward(tree.east, tree.north), side: tree.place.side }
     if @depth_of(opening.avenue) <= open_depth { found.push(opening) }
