@@ -1,5 +1,6 @@
 import math { pi }
-import ../rules/sight { farthest }
+import ../motion/walk { Walk }
+import ../rules/sight { farthest, gate }
 
 fn straight_ahead(camera: Camera) -> Int {
   in_view(camera, 0.02, []).count(tree => tree.place.side.abs() < 0.02)
@@ -103,4 +104,11 @@ test "the same holds from any spot, in any window" (
 test "the trees end only at the orchard's edge" {
   expect straight_ahead(Camera { spot: Spot { east: 0, north: farthest - 1 } }) == 1
   expect straight_ahead(Camera { spot: Spot { east: 0, north: farthest } }) == 0
+}
+
+test "halfway through a long walk, the row that she's following is still there" {
+  var walk = Walk.standing_at(Spot { east: 0, north: -200 })
+  walk.head_for(gate)
+  walk.advance(1.5)
+  expect straight_ahead(walk.eye()) == 41
 }
