@@ -27,8 +27,8 @@ test "a blossoming tree is pink, and isn't painted while it's hidden" {
 
 // A plain model of the view, which shares no code with the camera or the rule. It paces out the
 // ground half a row at a time, and so passes every tree. It keeps those whose crowns reach into
-// the view.
-fn visible_places(heading: F64, zoom: F64, spread: F64) -> List<Place> {
+// the view. While she walks, none is hidden.
+fn visible_places(heading: F64, zoom: F64, spread: F64, is_walking: Bool = false) -> List<Place> {
   (sine, cosine) = (heading.sin(), heading.cos())
   paces_aside = (84.0 / zoom.sqrt()).to_int_clamped() + 2
   var passed = Set<(Int, Int)>()
@@ -45,7 +45,7 @@ fn visible_places(heading: F64, zoom: F64, spread: F64) -> List<Place> {
     angle = F64(east).atan2(F64(north)) - heading
     depth = F64(east).hypot(F64(north)) * angle.cos() / zoom.sqrt()
     side = angle.tan() * zoom
-    if east.gcd(north) == 1
+    if (is_walking or east.gcd(north) == 1)
         and 0.3 / zoom.sqrt() < depth < 42.0
         and side.abs() <= spread + 0.3 / depth {
       // Zooming brings no tree closer than 0.95 of a row.
@@ -60,9 +60,9 @@ fn visible_places(heading: F64, zoom: F64, spread: F64) -> List<Place> {
 fn missing(places: [Place], others: [Place]) -> List<Place> {
   in_order = others.sorted_by(other => other.side)
   places.filter(place => {
-    at = in_order.partition_point(other => other.side < place.side - 1e-7)
-    other = in_order.get(at) else return true
-    not (other.side.is_near(place.side, 1e-7) and other.depth.is_near(place.depth, 1e-7))
+    from = in_order.partition_point(other => other.side < place.side - 1e-7)
+    to = in_order.partition_point(other => other.side <= place.side + 1e-7)
+    not in_order[from..to].any(other => other.depth.is_near(place.depth, 1e-7))
   })
 }
 
@@ -111,4 +111,19 @@ test "halfway through a long walk, the row that she's following is still there" 
   walk.head_for(gate)
   walk.advance(1.5)
   expect straight_ahead(walk.eye()) == 41
+}
+
+test "however far a walk has taken her, each tree in view within 59 rows is painted" (
+  east: i16,
+  north: i16,
+  turn: u16,
+  doublings: u8,
+) {
+  if east == 0 and north == 0 { return }
+  (heading, zoom) = (F64(turn) / 1000.0 - 9.0001, 2.0.powi(doublings % 10))
+  camera = Camera { drift_east: F64(east), drift_north: F64(north), heading, zoom }
+  painted = in_view(camera, 0.75, []).map(tree => tree.place)
+  standing = visible_places(heading, zoom, 0.75, is_walking: true)
+  near = standing.filter(place => place.side.abs() < 0.95 and place.depth * zoom.sqrt() < 59.0)
+  expect missing(near, painted) == [] and missing(painted, standing) == []
 }
