@@ -1,6 +1,6 @@
 // Paints the trees. From a planting spot, those that the rule calls hidden are left out.
 import browser
-import ../motion/camera { Camera, Place, haze_depth }
+import ../motion/camera { Camera, Place, Sighting, haze_depth }
 import ../rules/sight { Spot }
 import ./almond { Bloom }
 import ./frame { Frame, eye_height }
@@ -10,7 +10,7 @@ import ./sprites { Sprite, Sprites }
 const closest_depth = 0.95
 
 // Zoomed in, one line can hold thousands of hidden trees, and those after this many add nothing.
-const longest_line = 60
+const longest_line = 60.0
 
 // Beyond this depth, what lies under a tree is too thin to see.
 const carpet_depth = 13.0
@@ -29,7 +29,7 @@ pub fn in_view(camera: Camera, spread: F64, blossoming: [Spot]) -> List<Standing
     spot = camera.spot.moved(seen.east, seen.north) else continue
     shown = if sight.is_visible(camera.spot, spot) { 1.0 } else { revealed }
     opacity = shown * presence(seen.place.depth, camera.zoom)
-    if opacity == 0.0 or sight.shared_factor(camera.spot, spot) > longest_line { continue }
+    if opacity == 0.0 or place_in_line(camera, seen) > longest_line { continue }
     trees.push(Standing {
       place: held_back(seen.place, camera.zoom),
       bloom: if blossoming.has(spot) { :pink } else { :white },
@@ -39,6 +39,13 @@ pub fn in_view(camera: Camera, spread: F64, blossoming: [Spot]) -> List<Standing
   }
 
   trees.sorted_by(tree => -tree.place.depth)
+}
+
+// How far down its line from the camera's spot a tree is, leaving out those that she's walked past.
+fn place_in_line(camera: Camera, tree: Sighting) -> F64 {
+  rows_ahead = tree.place.depth * camera.zoom.sqrt()
+  rows_from_spot = F64(tree.east).hypot(F64(tree.north))
+  F64(tree.east.gcd(tree.north)) * rows_ahead / max(rows_ahead, rows_from_spot)
 }
 
 // Only trunks hide a tree. So the pink ones are painted again, faintly, over the crowns before
