@@ -74,3 +74,12 @@ test "a flick carries on the way that she was turning" {
   // The drag alone would end at 13°.
   expect text_of(tab, "#bearing") == "23°"
 }
+
+test "a right click, as for saving the picture, leaves her looking behind a tree" {
+  tab = open_orchard()
+  tab.click("Find 1/2")
+  rest()
+  tab.click("Look behind it")
+  tab.right_click(orchard)
+  expect tab.attribute("Look behind it", "aria-pressed") == "true"
+}
