@@ -83,3 +83,27 @@ test "a right click, as for saving the picture, leaves her looking behind a tree
   tab.right_click(orchard)
   expect tab.attribute("Look behind it", "aria-pressed") == "true"
 }
+
+test "a press that's neither a tap nor a drag changes nothing, whatever she's doing" {
+  set_time_limit(120s)
+  tab = open_orchard()
+  tab.click("Find 1/2")
+  rest()
+  doing = each("Look behind it", "Turn slowly", "Pi")
+  tab.click(doing)
+
+  tab.point_at(orchard, 100.0, 300.0)
+  tab.right_click(orchard)
+  expect tab.attribute(doing, "aria-pressed") == "true"
+
+  tab.finger_down(orchard, 100.0, 300.0)
+  tab.cancel_touch()
+  expect tab.attribute(doing, "aria-pressed") == "true"
+
+  for finger in 1..=2 {
+    tab.finger_down(orchard, 100.0 * F64(finger), 300.0, finger: finger)
+  }
+
+  for finger in 1..=2 { tab.finger_up(finger: finger) }
+  expect tab.attribute(doing, "aria-pressed") == "true"
+}
