@@ -62,7 +62,8 @@ fn cancel(event: PointerEvent) {
 }
 
 fn release(fling: F64) {
-  if @pointers.count() == 0 { visit.look(gaze => gaze.let_go(fling.clamp(-1.0, 1.0))) }
+  if @pointers.count() > 0 or visit.sight_line.mode != :held { return }
+  visit.look(gaze => gaze.let_go(fling.clamp(-1.0, 1.0)))
 }
 
 fn turn_wheel(event: PointerEvent) {
