@@ -1,4 +1,4 @@
-import test_tabs
+import test_tabs { wait }
 import ../helpers { drag_round, open_orchard, orchard, rest, text_of, x_of }
 
 with test_tabs
@@ -51,4 +51,15 @@ test "blossoming trees that are almost in line each keep their sign" {
   // C is 1 west and 3 north, and this is in its crown.
   crown = tab.color_at(orchard, x_of(tab, -0.42), 350.0)
   expect crown.r > crown.g + 60
+}
+
+test "a drag that begins on a sign turns her" {
+  tab = open_orchard()
+  tab.hover("Face 1/2 north-east")
+  tab.pointer_down()
+  tab.point_at(orchard, x_of(tab, 0.0), 540.0)
+  wait(500ms)
+  tab.pointer_up()
+  rest()
+  expect text_of(tab, "#bearing") == "27°"
 }
