@@ -1,4 +1,4 @@
-import test_tabs { wait }
+import test_tabs { BrowserTab, wait }
 import ../helpers { drag_round, open_orchard, orchard, rest, text_of, x_of }
 
 with test_tabs
@@ -62,4 +62,57 @@ test "a drag that begins on a sign turns her" {
   tab.pointer_up()
   rest()
   expect text_of(tab, "#bearing") == "27°"
+}
+
+type Gesture = short_drag | long_drag | swipe | pinch
+
+// Her bearing and zoom after a gesture that begins at a point of the target.
+fn view_after(tab: BrowserTab, gesture: Gesture, target: Str, x: F64, y: F64) -> Text {
+  box = tab.bounding_box(target)
+  (left, top) = (box.x + x, box.y + y)
+  if gesture is :short_drag | :long_drag {
+    // The sign is still under the pointer after a short one. A long one ends outside the scene.
+    tab.point_at(target, x, y)
+    tab.pointer_down()
+    tab.point_at(orchard, if gesture == :short_drag { left + 60.0 } else { 1000.0 }, top)
+    wait(500ms)
+    tab.pointer_up()
+  } else {
+    // The sign goes out of view before the finger has stopped.
+    tab.finger_down(target, x, y)
+    if gesture == :pinch { tab.finger_down(orchard, 300.0, top, finger: 2) }
+    for to in [900.0, 1000.0] { tab.finger_move(orchard, to, top) }
+    wait(500ms)
+    tab.finger_up()
+    if gesture == :pinch { tab.finger_up(finger: 2) }
+  }
+
+  rest()
+  text_of(tab, "#bearing, #zoom, .caption small")
+}
+
+test "each gesture does the same from a sign as from the sky above it" {
+  set_time_limit(120s)
+  gesture = Gesture.all[each(0..4)]
+  sign = each("Face 1/2 north-east", "Face tree B")
+  tab = open_orchard()
+  x = tab.bounding_box(sign).x + 10.0
+  from_the_sky = view_after(tab, gesture, orchard, x, 200.0)
+  expect not from_the_sky.starts_with("7°")
+  tab.store(:local, "notebook", none)
+  tab.reload()
+  expect view_after(tab, gesture, sign, 10.0, 10.0) == from_the_sky
+}
+
+// A tap on the scene just there would turn her to 1/2.
+test "a click, a tap or Enter on a sign faces its own tree" {
+  tab = open_orchard()
+  match each("click", "tap", "enter") {
+    "click" => tab.click("Face tree B")
+    "tap" => tab.tap("Face tree B")
+    else => tab.press_in("Face tree B", "enter")
+  }
+
+  rest()
+  expect text_of(tab, "#avenue") == "4/7" and text_of(tab, "#zoom") == "×7.2"
 }
