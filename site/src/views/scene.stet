@@ -16,6 +16,9 @@ var size = Frame { width: 0.0, height: 0.0 }
 var pointers = gestures.Pointers.new()
 var flick = gestures.Flick.new()
 
+// A drag may begin on a sign, but a tap there is the sign's own.
+var began_on_a_sign = false
+
 live scenery = Picture { frame: @size, camera: visit.eye, blossoming: quest.current.trees }
 
 fn keep_painted(canvas: HTMLCanvasElement) {
@@ -31,6 +34,7 @@ fn keep_painted(canvas: HTMLCanvasElement) {
 
 fn press(event: PointerEvent) {
   if event.button != 0 { return }
+  @began_on_a_sign = browser.event_of(event.handle)?.target?.as<HTMLButtonElement>() is not none
   @pointers.press(event)
   @flick = gestures.Flick.new()
 }
@@ -43,7 +47,7 @@ fn drag(event: PointerEvent) {
 }
 
 fn lift(event: PointerEvent) {
-  if @pointers.lift(event) { return tap(@size.side_at(event.x)) }
+  if @pointers.lift(event) and not @began_on_a_sign { return tap(@size.side_at(event.x)) }
   (speed, _) = @flick.speed(event.time_stamp) else (0.0, 0.0)
   release(-speed * coasting_time / @size.focal())
 }
@@ -74,16 +78,19 @@ fn turn_wheel(event: PointerEvent) {
 }
 
 pub view Scene() {
-  <div class="scene" on.wheel={turn_wheel(event)}>
+  <div
+    class="scene"
+    on.wheel={turn_wheel(event)}
+    on.pointerdown={press(event)}
+    on.pointermove={drag(event)}
+    on.pointerup={lift(event)}
+    on.pointercancel={cancel(event)}
+  >
     <canvas
       id="orchard"
       role="img"
       aria-label="Rows of almond trees, which go on forever"
       on.mount={await keep_painted(element)}
-      on.pointerdown={press(event)}
-      on.pointermove={drag(event)}
-      on.pointerup={lift(event)}
-      on.pointercancel={cancel(event)}
     ></canvas>
     <Signs frame={@size}/>
   </div>

@@ -116,3 +116,14 @@ test "a click, a tap or Enter on a sign faces its own tree" {
   rest()
   expect text_of(tab, "#avenue") == "4/7" and text_of(tab, "#zoom") == "×7.2"
 }
+
+// Leaning moves this sign under another avenue.
+test "a click on a sign isn't also a tap on the scene behind it" {
+  tab = open_orchard()
+  for button in ["Find 2/5", "Look behind it", "Face the tree at (2, 5)"] {
+    tab.click(button)
+    rest()
+  }
+
+  expect text_of(tab, "#avenue") == "2/5"
+}
