@@ -82,6 +82,24 @@ test "walking through an answer doesn't solve it" {
   expect text_of(tab, "#in-sight") == "2 of 3 visible" and text_of(tab, "#solved") == "0 solved"
 }
 
+// Holds a key down until she has set off for this position.
+fn hold(tab: BrowserTab, key: Str, position: Str, repeat_time: Duration = 33ms) {
+  tab.key_down(key)
+  while text_of(tab, "#position") != position {
+    wait(repeat_time)
+    tab.key_repeat(key)
+  }
+
+  tab.key_up(key)
+  rest()
+}
+
+test "walking through an answer with the key held down doesn't solve it" {
+  tab = open_map()
+  hold(tab, "a", "2 west, 0 north")
+  expect text_of(tab, "#in-sight") == "2 of 3 visible" and text_of(tab, "#solved") == "0 solved"
+}
+
 test "she can be shown an answer, which doesn't count as solving it" {
   tab = open_map()
   tab.double_click("Show me")
