@@ -100,6 +100,19 @@ test "walking through an answer with the key held down doesn't solve it" {
   expect text_of(tab, "#in-sight") == "2 of 3 visible" and text_of(tab, "#solved") == "0 solved"
 }
 
+test "only the spot where she lets go counts, at any rate of repeat, with or without motion" {
+  set_time_limit(120s)
+  tab = open_map()
+  tab.set_reduced_motion(each(false, true))
+  repeat_time = each(50ms, 150ms)
+  tab.focus(css("#map"))
+  hold(tab, "left", "2 west, 0 north", repeat_time: repeat_time)
+  hold(tab, "d", "At the gate", repeat_time: repeat_time)
+  expect text_of(tab, "#solved") == "0 solved"
+  hold(tab, "a", "1 west, 0 north", repeat_time: repeat_time)
+  expect text_of(tab, "#solved") == "1 solved"
+}
+
 test "she can be shown an answer, which doesn't count as solving it" {
   tab = open_map()
   tab.double_click("Show me")
