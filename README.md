@@ -93,7 +93,8 @@ saved.
   which opens avenues whose trees are up to 768 rows apart. Walking stops a billion rows out.
 - Challenges gain a tree up to the sixth, and are chosen more awkwardly up to the twelfth. Later ones
   are new puzzles, but no harder.
-- A challenge is solved by stopping on an answer. One that you were shown isn't counted.
+- A challenge is solved by stopping on an answer for a quarter of a second. One that you were shown
+  isn't counted.
 - The chart, the challenge and your spot are kept in the browser. Help has a button to start over.
 
 ## The code

@@ -10,6 +10,9 @@ import ./visit
 // Each hint rules out the spots that one more of these factors spoils.
 const hint_factors: List<Hint> = [2, 3, 5]
 
+// A held key leaves her on each spot until it next repeats, which is too brief to count as a stop.
+const shortest_stop = 250ms
+
 live saved = storage.slot("challenge", Progress())
 live start = @saved.value.start
 
@@ -46,6 +49,7 @@ task check_where_she_stops {
   run while visit.has_arrived
   restart on visit.spot
 
+  await sleep(shortest_stop)
   next = @saved.value.after_stopping(@current, visit.spot)
   if next != @saved.value and save(next) { celebrate() }
 }
