@@ -105,6 +105,13 @@ test "the page fits a phone" {
   }
 }
 
+// This is a window of 1280 by 1024, with the browser zoomed to 400%.
+test "the orchard is still there in a narrow window that's wider than it's tall" {
+  tab = open_orchard()
+  tab.resize(320, 256)
+  expect tab.bounding_box(css("aside")).y > 0.0 and tab.bounding_box(orchard).width >= 300.0
+}
+
 test "random use never breaks the page" {
   set_time_limit(3m)
   open_orchard().run_random_steps(60)
