@@ -1,4 +1,4 @@
-import test_tabs { css, wait }
+import test_tabs { BrowserTab, css, wait }
 import ./helpers { drag_round, open_orchard, orchard, rest, text_of, x_of }
 
 with test_tabs
@@ -110,6 +110,35 @@ test "the orchard is still there in a narrow window that's wider than it's tall"
   tab = open_orchard()
   tab.resize(320, 256)
   expect tab.bounding_box(css("aside")).y > 0.0 and tab.bounding_box(orchard).width >= 300.0
+}
+
+test "in any window from 320 pixels wide, the orchard has room, and its controls stay on it" {
+  set_time_limit(3m)
+  tab = open_orchard()
+  tab.click("Find 8/5")
+  rest()
+  tab.click("Walk down it")
+  rest()
+
+  var cramped = List<(Int, Int)>()
+  for width in [320, 480, 568, 639, 640, 833, 1280] {
+    for height in [200, 320, 568, 900] {
+      tab.resize(width, height)
+      if not has_room(tab) { cramped.push((width, height)) }
+    }
+  }
+
+  expect cramped == []
+}
+
+fn has_room(tab: BrowserTab) -> Bool {
+  if tab.overflows_horizontally(css("html, aside, .caption, .toolbar")) { return false }
+  [stage, toolbar, caption, panel] =
+    tab.bounding_boxes(css(".stage, .toolbar, .caption, aside")) else return false
+  horizon = stage.y + 0.53 * stage.height
+  stage.width >= 300.0
+    and not stage.overlaps(panel)
+    and toolbar.y + toolbar.height < horizon < caption.y
 }
 
 test "random use never breaks the page" {
