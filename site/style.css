@@ -36,3 +36,8 @@ button[aria-pressed="true"] { background: var(--bark); color: white }
   aside { padding: 0.5rem max(0.75rem, (100vw - 30rem) / 2) 1rem; --gap: 0.5rem }
   h1 { font-size: 1.25rem }
 }
+
+/* If there's no room for both either way, as in a magnified browser, the whole page scrolls. */
+@media (max-width: 39rem) and (min-aspect-ratio: 4/5) {
+  main { grid-template: clamp(12rem, 80dvh, 19rem) auto / minmax(0, 1fr) }
+}
