@@ -4,6 +4,7 @@ import widgets/toasts
 import widgets/tooltips
 import ./state/notebook
 import ./state/quest
+import ./state/visit
 import ./views/caption { Caption }
 import ./views/commands
 import ./views/petals { Petals }
@@ -14,6 +15,7 @@ import ./views/toolbar { Toolbar }
 // Starting over can't be undone, so no handler does it until she has said yes.
 claim before notebook.start_over() { dialog.confirm returned true }
 claim before quest.start_over() { dialog.confirm returned true }
+claim before visit.start_over() { dialog.confirm returned true }
 
 view Page() {
   <main class="light" on.keydown={commands.press(event)}>

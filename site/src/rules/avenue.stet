@@ -10,7 +10,17 @@ pub type Fraction { pub readonly across: Rows, pub readonly along: Rows }
 
 pub Fraction is Json
 
-pub fn Fraction.name(self) -> Text { "{@across}/{@along}" }
+pub fn Fraction.name(self) -> Text {
+  // What she reads is this fraction, and so is in lowest terms too.
+  claim read_as_fraction(result) == some((Int(@across), Int(@along)))
+
+  "{@across}/{@along}"
+}
+
+spec fn read_as_fraction(name: Str) -> (Int, Int)? {
+  (top, some(bottom)) = name.cut('/') else return none
+  (try top.to_int(), try bottom.to_int())
+}
 
 // How far across and along one of the avenue's trees is, counting from 1.
 pub fn Fraction.tree(self, nth: Int) -> Text { "({nth * @across}, {nth * @along})" }

@@ -10,15 +10,20 @@ pub const plot_reach = 6
 pub const letters = ["A", "B", "C", "D", "E", "F", "G", "H"]
 
 // The plot lies a little north of the start, so that its trees are in front of the visitor.
-pub fn plot_middle(start: Spot) -> Spot { start.moved(0, 4) else start }
+pub fn plot_middle(start: Spot) -> Spot {
+  // She starts on the plot, so the map needn't move to show her.
+  claim is_within(plot_reach, result, start)
+
+  start.moved(0, 4) else start
+}
 
 // A challenge's number decides its pattern of trees, so it's the same puzzle for everyone.
 pub fn numbered(number: Int, start: Spot) -> Challenge {
   // It begins where she stands, unless that's at the orchard's edge.
   claim if max(start.east.abs(), start.north.abs()) < sight.farthest - 12 { result.start == start }
 
-  // No tree is counted twice, and each has a letter.
-  claim result.trees.all_distinct(tree => tree) and result.trees.size <= letters.size
+  // There are several trees, none is counted twice, and each has a letter.
+  claim result.trees.all_distinct(tree => tree) and 3 <= result.trees.size <= letters.size
 
   // She needn't leave the map to find the trees, or an answer.
   claim every tree in result.trees { is_within(plot_reach, plot_middle(result.start), tree) }
@@ -78,10 +83,24 @@ pub spec fn is_within(reach: Int, middle: Spot, spot: Spot) -> Bool {
 
 pub fn square(middle: Spot, reach: Int) -> List<Spot> {
   claim every spot in result { is_within(reach, middle, spot) }
+  claim every spot: Spot {
+    if is_within(reach, middle, spot) { result.has(spot) }
+  }
 
   var spots = List<Spot>()
   for north in -reach..=reach {
+    invariant every done: Spot {
+      if is_within(reach, middle, done) and done.north - middle.north < north { spots.has(done) }
+    }
+
     for east in -reach..=reach {
+      invariant every done: Spot {
+        if is_within(reach, middle, done)
+            and (done.north - middle.north, done.east - middle.east) < (north, east) {
+          spots.has(done)
+        }
+      }
+
       if middle.moved(east, north) is some(spot) { spots.push(spot) }
     }
   }

@@ -17,7 +17,11 @@ pub type Progress {
 
 pub Progress is Json
 
-pub fn Progress.new() -> Progress { Progress {} }
+pub fn Progress.new() -> Progress {
+  claim result.number == 1 and result.outcome == :open and result.solved_count() == 0
+
+  Progress {}
+}
 
 pub fn Progress.solved_count(self) -> Int {
   // She never has more solved than she has been set.
