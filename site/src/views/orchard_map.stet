@@ -55,15 +55,17 @@ fn steer(event: KeyEvent) {
 
 pub view OrchardMap() {
   <figure>
-    <canvas
-      id="map"
-      role="application"
-      tabindex="0"
-      aria-label="A map of the orchard. The arrow keys step north, south, west and east."
-      on.mount={await keep_painted(element)}
-      on.click={choose(event)}
-      on.keydown={steer(event)}
-    ></canvas>
+    // A click is only a shortcut, since the arrows reach every spot too.
+    <div role="presentation" on.click={choose(event)}>
+      <canvas
+        id="map"
+        role="application"
+        tabindex="0"
+        aria-label="A map of the orchard. The arrow keys step north, south, west and east."
+        on.mount={await keep_painted(element)}
+        on.keydown={steer(event)}
+      ></canvas>
+    </div>
     <figcaption>
       <span class="key you">"You"</span>
       <span class="key seen">"Visible"</span>
