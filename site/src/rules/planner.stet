@@ -54,7 +54,8 @@ fn propose(number: Int, start: Spot, plot: [Spot], edit rng: random.Rng) -> List
     }
 
     candidates = rng.sample(free, 2 + difficulty)
-    tree = candidates.min_by(candidate => ease(start, answers, candidate)) else break
+    tree = candidates.min_by(candidate => ease(start, answers, candidate))
+      else panic("a plot has more free spots than trees")
     answers.retain(spot => is_visible(spot, tree))
     free.retain(other => other != tree)
     trees.push(tree)
