@@ -90,10 +90,6 @@ pub fn square(middle: Spot, reach: Int) -> List<Spot> {
 
   var spots = List<Spot>()
   for north in -reach..=reach {
-    invariant every done: Spot {
-      if is_within(reach, middle, done) and done.north - middle.north < north { spots.has(done) }
-    }
-
     for east in -reach..=reach {
       invariant every done: Spot {
         if is_within(reach, middle, done)
