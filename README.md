@@ -19,6 +19,17 @@ It's written in Stet, whose pages are experimental. It has only been tried in Ch
     stet test           # runs the tests, which need Node 22.15 and Chromium
     stet release        # writes the site to site/dist
 
+## Questions for the owner
+
+- **Is an orchard with limits endless enough?** The brief says "forever" and "ever narrower". Zooming
+  stops at ×16,384, and walking a billion rows out. Lifting either needs a different camera.
+- **Should a challenge's trees be saved?** Only its number is, so a new planner would give a returning
+  visitor a different puzzle, though still one with an answer. Saving them changes the saved format.
+- **Should saves outlast a crash?** A browser that's killed can lose its last minute of them. Stet's
+  `:unsent` area wouldn't, but what visitors have already saved would have to be moved there.
+- **Should a spot count if another tab changes the challenge while she's on it?** It doesn't until she
+  steps off and back, or reloads. If it did, a forgotten tab could solve a challenge for her.
+
 ## The rules, and what's proved
 
 **From a planting spot, a tree is visible exactly when its row and column offsets share no factor
@@ -28,8 +39,8 @@ hidden tree has a visible one on the line in front of it. The list's verdict on 
 be "Visible" exactly when it is, and to give a hidden one's greatest shared factor.
 
 **Avenues are named in lowest terms.** It's proved that every avenue and every fraction is in lowest
-terms, that reducing a direction doesn't change it, and that one line of trees never has two
-fractions.
+terms, that a fraction's name reads back as that fraction, that reducing a direction doesn't change
+it, and that one line of trees never has two fractions.
 
 **Each avenue has just one place on the chart.** It's proved that each fork is its two neighbors'
 tops and bottoms added up, that exactly one climb from the trunk leads to each avenue, and that the
@@ -37,11 +48,11 @@ search for that climb always finds it. 0/1 and 1/0 have no fork, and lie on the 
 repeats from a saved list is proved to leave each of its avenues exactly once.
 
 **A challenge is set only after a spot that solves it has been found.** It's proved that every
-challenge holds such a spot, and isn't solved where it starts. A numbered one has from three to eight
-different trees, and they and an answer lie in its plot of 13 rows by 13. It begins at the spot that
-it's given, unless that's within 12 rows of the orchard's edge. It's also proved that the search finds
-an answer if the spots that it tries include one, and that any spot that sees every tree counts as an
-answer and no other does.
+challenge holds such a spot, and isn't solved where it starts. A numbered one has at least three
+different trees, with a letter for each, and they, its start and an answer lie in its plot. It begins
+at the spot that it's given, unless that's within 12 rows of the orchard's edge. It's also proved that
+listing a plot misses no spot, that the search finds an answer if the spots that it tries include one,
+and that any spot that sees every tree counts as an answer and no other does.
 
 **Hints rule out just the spots that their factors spoil,** and so never an answer. That's proved for
 any list of factors.
@@ -50,8 +61,9 @@ any list of factors.
 of the three steps: stopping on a spot, being shown an answer, and moving on.
 
 **Starting over waits for a yes.** It's proved that no handler calls the functions that clear the
-chart and the challenges until a dialog has been confirmed. That rests on Stet's experimental model
-of a page.
+chart, the challenges and your spot until a dialog has been confirmed. That rests on Stet's
+experimental model of a page. That it's the right dialog, and that no other code erases a save, is
+only tested.
 
 ## What's only tested
 
@@ -59,19 +71,23 @@ Apart from that last one, the proofs stop at the edge of rules/. That the page g
 the right values, and shows their answers, is only tested.
 
 - **The scene.** At each doubling of the zoom and in eight directions, the trees to paint and the open
-  avenues are compared with plain models, so none is missing and none is extra. In two views, the
-  nearer trunks are read back from the canvas. Shapes and colors are only spot-checked.
+  avenues are compared with plain models, so none is missing and none is extra. So are the trees
+  within 59 rows in the middle of a walk. In two views, the nearer trunks are read back from the
+  canvas. Shapes and colors are only spot-checked.
 - **The map and the hints.** Its trees are read back on every side, and all 169 squares after each of
   the hints 2, 3 and 5.
 - **The chart's sheets.** Each avenue that zooming can open is tried, and flowers once on its sheet,
   in the right place. Climbing reaches every flower of a generated chart.
 - **The planner.** The first 300 challenges are all planned, and all differ. Numbers 8 to 13 have far
-  fewer answers than the first. Nothing proves that planning ends for every number.
+  fewer answers than the first. There are eight letters, and a plot is 13 rows by 13. Nothing proves
+  that planning ends for every number.
 - **That a saved challenge keeps its trees.** They're planned again from its number, so
   planner.tests pins 15 patterns. If one changes, so does a visitor's challenge in progress.
 - **The three dives,** by the near misses that each one charts.
-- All other words and signs, and turning, zooming and walking.
-- Saving, a full storage, and use from two tabs, including one that missed the other's saves.
+- All other words and signs, and turning, zooming and walking, including what counts as a stop.
+- The layout, in windows from 320 pixels by 200.
+- Saving, a full storage, a damaged chart, and use from two tabs, including one that missed the
+  other's saves.
 
 ## What's checked as it runs
 
