@@ -9,8 +9,11 @@ and each is named by a fraction: 2/5 goes two rows across for every five along.
   turn to one that you haven't found.
 - **Look behind** an avenue's first tree, to see the line of trees that it hides.
 - **Walk** by the map, with W, A, S and D, or with ↑ and ↓. Each **challenge** asks for a spot from
-  which all the pink trees are visible. Hints sieve the map, one factor at a time.
-- **Zoom along the golden ratio,** root two or pi, and watch their near misses slide by.
+  which all the pink trees are visible. Hints sieve the map, by 2, 3, 5, 7 and then 11. At an answer,
+  you're turned past each pink tree.
+- **Plant your own** challenge, and send it to a friend as a link.
+- **Zoom along the golden ratio,** root two or pi, and watch their near misses slide by. The page says
+  how close the last one is.
 
 It's written in Stet, whose pages are experimental. It has only been tried in Chromium.
 
@@ -19,16 +22,30 @@ It's written in Stet, whose pages are experimental. It has only been tried in Ch
     stet test           # runs the tests, which need Node 22.15 and Chromium
     stet release        # writes the site to site/dist
 
-## Questions for the owner
+## A challenge of your own
 
-- **Is an orchard with limits endless enough?** The brief says "forever" and "ever narrower". Zooming
-  stops at ×16,384, and walking a billion rows out. Lifting either needs a different camera.
-- **Should a challenge's trees be saved?** Only its number is, so a new planner would give a returning
-  visitor a different puzzle, though still one with an answer. Saving them changes the saved format.
-- **Should saves outlast a crash?** A browser that's killed can lose its last minute of them. Stet's
-  `:unsent` area wouldn't, but what visitors have already saved would have to be moved there.
-- **Should a spot count if another tab changes the challenge while she's on it?** It doesn't until she
-  steps off and back, or reloads. If it did, a forgotten tab could solve a challenge for her.
+The map for planting runs from 6 west to 6 east and 2 south to 10 north of the start, which is where
+you stand. Up to 12 of its spots can be pink, but never the start. They're lettered west to east, then
+south to north. After each change you get the first of these verdicts that applies, and only 4 and 5
+can be set:
+
+1. There are fewer than three trees.
+2. The start already sees them all.
+3. No spot anywhere sees them all, by a factor of 2, or else of 3. The four or nine trees to blame are marked.
+4. The map has so many answers.
+5. The map has none, and the nearest is so many steps from the start.
+6. None was found within 100 steps.
+
+"Show me" walks to the answer nearest the start, on the map if there is one. Ties go to the
+southernmost, then the westernmost. "Back to challenge N" drops your challenge, and returns you to where
+you left that one. A link ends in each tree's east and north from the start, as in `?trees=0,2,0,3,1,2`,
+and sets that pattern from wherever its visitor stands. One that can't be set says why, and changes nothing.
+
+These must always hold:
+
+- No challenge, whether planted, linked or reloaded, is set until a spot that solves it has been found.
+- The page says that no spot anywhere will do only when that's true.
+- Planting, playing or opening a link never changes your numbered challenge or your count solved.
 
 ## The rules, and what's proved
 
@@ -111,7 +128,20 @@ saved.
   are new puzzles, but no harder.
 - A challenge is solved by stopping on an answer for a quarter of a second. One that you were shown
   isn't counted.
-- The chart, the challenge and your spot are kept in the browser. Help has a button to start over.
+- The chart, the challenges, their hints and your spot are kept in the browser. Help has a button to
+  start over.
+- You stand still while you plant, and the keys that step move a cursor on the map. Trees that haven't
+  been set aren't saved. Canceling goes back to the challenge that you were on, even one of your own.
+- A challenge of your own starts at the gate if you're within 100 rows of the orchard's edge, so that
+  every spot that's searched can be walked to. You're taken there once it's set.
+
+The owner has settled these four:
+
+- The limits of ×16,384 and a billion rows are endless enough.
+- Only a numbered challenge's number is saved, and not its trees. So the planner mustn't change.
+- Saves needn't outlast a crash. A browser that's killed can lose its last minute of them.
+- If another tab changes the challenge while you're on an answer, that spot doesn't count until you
+  step off and back, or reload. So a forgotten tab can't solve a challenge for you.
 
 ## The code
 
