@@ -2,13 +2,11 @@
 import storage
 import widgets/toasts
 import ../rules/challenge { Hint }
+import ../rules/sieve { HintCount, first_hints, most_hints, one_more_hint }
 import ../rules/planner
 import ../rules/progress { Progress }
 import ../rules/sight { Spot }
 import ./visit
-
-// Each hint rules out the spots that one more of these factors spoils.
-const hint_factors: List<Hint> = [2, 3, 5]
 
 // A held key leaves her on each spot until it next repeats, which is too brief to count as a stop.
 const shortest_stop = 250ms
@@ -22,14 +20,15 @@ pub live solved_count = @saved.value.solved_count()
 pub live current = planner.numbered(@number, @start)
 
 // How many hints she has asked for, by the challenge's number.
-var hint_counts = Map<u32, Int>()
+live hint_counts = storage.slot("hints", Map<u32, HintCount>())
 
-live hints_shown = if @outcome == :open { @hint_counts.get(@number) else 0 } else { 0 }
-pub live hints: List<Hint> = hint_factors[..@hints_shown]
-pub live has_more_hints = @hints.size < hint_factors.size
+live hints_shown: HintCount = if @outcome == :open { @hint_counts.value.get(@number) else 0 } else { 0 }
+pub live hints: List<Hint> = first_hints(@hints_shown)
+pub live has_more_hints = @hints_shown < most_hints
 
 pub fn take_hint() {
-  if @has_more_hints { @hint_counts.get_or_insert(@number, 0) += 1 }
+  current_number = @number
+  @hint_counts.change(counts => counts[current_number] = one_more_hint(counts.get(current_number) else 0))
 }
 
 pub fn is_ruled_out(spot: Spot) -> Bool { @current.rules_out(spot, @hints) }
@@ -74,5 +73,5 @@ pub fn begin_next() {
 
 pub fn start_over() {
   @saved.set(Progress())
-  @hint_counts = Map()
+  @hint_counts.set(Map())
 }

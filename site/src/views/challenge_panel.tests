@@ -175,7 +175,9 @@ test "each hint darkens the spots that one more factor spoils, until the next ch
     expect spots.map(((east, north)) => map_color(tab, east, north, nudge: 9.0).g < 110) == expected
   }
 
-  expect tab.is_disabled("Hint") and text_of(tab, "#task").ends_with("a factor of 2 or 3 or 5.")
+  expect text_of(tab, "#task").ends_with("a factor of 2 or 3 or 5.")
+  for _ in 0..2 { tab.click("Hint") }
+  expect tab.is_disabled("Hint") and text_of(tab, "#task").ends_with("of 2 or 3 or 5 or 7 or 11.")
   pick_on_map(tab, -1, 0)
   tab.click("Next challenge")
   expect tab.is_enabled("Hint")
@@ -210,6 +212,36 @@ test "each hint darkens every square that its factor spoils, and no other" {
     expect dark.keys().sorted() == spoiled.keys().sorted()
     expect spoiled.size > spoiled_before
   }
+}
+
+test "five hints leave only the answers light, and a reload keeps the hints so far" {
+  set_time_limit(120s)
+  tab = open_map()
+  tab.store(:local, "challenge", `{"number":2}`)
+  unhinted = greens(tab)
+  var light = List<(Int, Int)>()
+  for count in [42, 28, 22, 20, 19] {
+    tab.click("Hint")
+    if count == 22 {
+      tab.reload()
+      tab.click("Map and challenge")
+    }
+
+    light =
+      greens(tab).filter((square, green) => green >= (unhinted.get(square) else 0) - 20).keys()
+    expect light.size == count
+  }
+
+  pink = [(-2, 8), (-1, 3), (3, 4), (5, 9)]
+  expect light.all(((east, north)) => pink.all(((x, y)) => (x - east).gcd(y - north) == 1))
+}
+
+test "a damaged count of hints loses only the hints" {
+  tab = open_map()
+  tab.store(:local, "challenge", `{"number":3,"solved_before":2}`)
+  tab.store(:local, "hints", each("[[3,6]]", "[[3,-1]]", "five"))
+  tab.click("Hint")
+  expect text_of(tab, "#task").ends_with("a factor of 2.") and text_of(tab, "#solved") == "2 solved"
 }
 
 test "she can still play when the browser won't save anything" {
