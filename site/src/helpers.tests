@@ -1,3 +1,4 @@
+import json
 import test_tabs { BrowserTab, TestColor, css, open_tab, wait }
 
 pub const orchard = css("#orchard")
@@ -14,6 +15,14 @@ pub fn rest() { wait(5s) }
 
 pub fn text_of(tab: BrowserTab, selector: Str) -> Text { tab.texts(css(selector)).join(" | ") }
 
+// The names on the saved chart, in the order that they were found.
+pub fn charted(tab: BrowserTab) -> Text {
+  saved = json.parse(tab.stored(:local, "notebook") else return "")
+  names =
+    saved.at("avenues").items().map(name => "{name.at("across").int()}/{name.at("along").int()}")
+  names.join(" ")
+}
+
 // Where the scene shows something that's `side` focal lengths right of its middle.
 pub fn x_of(tab: BrowserTab, side: F64) -> F64 {
   box = tab.bounding_box(orchard)
@@ -28,6 +37,11 @@ pub fn drag_round(tab: BrowserTab, angle: F64) {
   wait(500ms)
   tab.pointer_up()
   rest()
+}
+
+// With the first challenge over, stopping on one of its answers doesn't turn her.
+pub fn close_first_challenge(tab: BrowserTab) {
+  tab.store(:local, "challenge", `{"outcome":"shown"}`)
 }
 
 pub fn open_map() -> BrowserTab {

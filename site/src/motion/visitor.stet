@@ -10,11 +10,16 @@ const peeking_depth = 1.5
 const full_lean = 0.3
 const lean_seconds = 0.9
 
+// On a tour, she has this long to turn to each tree and see it.
+const seconds_a_tree = 0.8
+
 pub type Visitor {
   pub readonly walk: Walk,
   pub readonly gaze: Gaze,
   pub readonly is_leaning: Bool = false,
-  lean: F64 = 0.0,  // From 0 to 1.
+  lean: F64 = 0.0,          // From 0 to 1.
+  tour: List<Avenue> = [],  // The ways that she has yet to be turned.
+  seconds_to_next_turn: F64 = 0.0,
 }
 
 pub fn Visitor.new(spot: Spot, heading: F64) -> Visitor {
@@ -35,7 +40,27 @@ pub fn Visitor.eye(self) -> Camera {
 
 pub fn Visitor.look(edit self, change: fn(edit Gaze)) {
   @is_leaning = false
+  @tour.clear()
   change(edit @gaze)
+}
+
+// Once she has arrived, this turns her to each tree in order. Any move of her own ends it.
+pub fn Visitor.begin_tour(edit self, trees: [Spot]) {
+  from = @walk.to
+  @is_leaning = false
+  @tour = trees.map(tree => Avenue.toward(tree.east - from.east, tree.north - from.north))
+  @seconds_to_next_turn = 0.0
+}
+
+// The tour is over as the last turn begins, so she comes to rest there as after any other turn.
+pub fn Visitor.is_touring(self) -> Bool { not @tour.is_empty() }
+
+fn Visitor.advance_tour(edit self, seconds: F64) {
+  if not @is_touring() or not @walk.has_arrived() { return }
+  @seconds_to_next_turn -= seconds
+  if @seconds_to_next_turn > 0.0 { return }
+  @gaze.face(@tour.remove(0))
+  @seconds_to_next_turn = seconds_a_tree
 }
 
 // Magnified trunks would go by too fast to follow, so she zooms out unless she walks straight
@@ -45,6 +70,7 @@ pub fn Visitor.walk_to(edit self, spot: Spot) {
   way = Avenue.toward(spot.east - @walk.to.east, spot.north - @walk.to.north)
   if @gaze.aimed().faced()?.avenue == way { @gaze.face(way) } else { @gaze.zoom_out_fully() }
   @is_leaning = false
+  @tour.clear()
   @walk.head_for(spot)
 }
 
@@ -52,6 +78,7 @@ pub fn Visitor.toggle_lean(edit self) {
   way = @gaze.aimed().faced()?.avenue else return
   if not @walk.has_arrived() { return }
   @is_leaning = not @is_leaning
+  @tour.clear()
   if @is_leaning {
     @gaze.aim(way.heading(), camera.zoom_for(way, peeking_depth))
   }
@@ -62,12 +89,13 @@ fn Visitor.aimed_lean(self) -> F64 {
 }
 
 pub fn Visitor.is_moving(self) -> Bool {
-  @gaze.is_moving() or not @walk.has_arrived() or @lean != @aimed_lean()
+  @gaze.is_moving() or not @walk.has_arrived() or @lean != @aimed_lean() or @is_touring()
 }
 
 pub fn Visitor.advance(edit self, seconds: F64) {
   @gaze.advance(seconds)
   @walk.advance(seconds)
+  @advance_tour(seconds)
   step = max(seconds, 0.0) / lean_seconds
   @lean = @aimed_lean().clamp(@lean - step, @lean + step)
 }

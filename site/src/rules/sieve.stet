@@ -3,7 +3,8 @@ import ./challenge { Challenge, Hint }
 import ./planner { is_within, plot_middle, plot_reach }
 import ./sight { Spot }
 
-// No two spots of a plot are more than 12 rows apart, so these are all the primes that matter there.
+// No two spots of a plot are more than 12 rows apart, so these are all the primes that matter
+// there.
 const factors: List<Hint> = [2, 3, 5, 7, 11]
 
 pub const most_hints = factors.size

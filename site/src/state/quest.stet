@@ -22,13 +22,20 @@ pub live current = planner.numbered(@number, @start)
 // How many hints she has asked for, by the challenge's number.
 live hint_counts = storage.slot("hints", Map<u32, HintCount>())
 
-live hints_shown: HintCount = if @outcome == :open { @hint_counts.value.get(@number) else 0 } else { 0 }
+live hints_shown: HintCount = if @outcome == :open {
+  @hint_counts.value.get(@number) else 0
+} else {
+  0
+}
+
 pub live hints: List<Hint> = first_hints(@hints_shown)
 pub live has_more_hints = @hints_shown < most_hints
 
 pub fn take_hint() {
   current_number = @number
-  @hint_counts.change(counts => counts[current_number] = one_more_hint(counts.get(current_number) else 0))
+  @hint_counts.change(
+    counts => counts[current_number] = one_more_hint(counts.get(current_number) else 0)
+  )
 }
 
 pub fn is_ruled_out(spot: Spot) -> Bool { @current.rules_out(spot, @hints) }
@@ -56,12 +63,15 @@ task check_where_she_stops {
 pub action celebrate() {
   restart if running
 
+  visit.tour(@current.trees)
   toasts.show("Challenge {@number} solved: every pink tree is visible from here.", kind: :success)
   await sleep(6s)
 }
 
 pub fn show_answer() {
-  if save(@saved.value.after_being_shown()) { visit.walk_to(@current.answer) }
+  if not save(@saved.value.after_being_shown()) { return }
+  visit.walk_to(@current.answer)
+  visit.tour(@current.trees)
 }
 
 pub fn begin_next() {

@@ -17,7 +17,7 @@ pub live faced = @eye.faced()?.avenue
 pub live is_leaning = @her.is_leaning
 
 // The avenue that her view rests on or dives toward, unlike those that only flash past.
-pub live settled_on = if @sight_line.mode is :resting | :diving {
+pub live settled_on = if @sight_line.mode is :resting | :diving and not @her.is_touring() {
   @sight_line.aimed().faced()?.avenue.fraction()
 } else {
   none
@@ -38,15 +38,21 @@ pub fn walk_to(destination: Spot) {
 
 pub fn step(east: Int, north: Int) { walk_to(@spot.moved(east, north) else return) }
 
+// Turns her past each of these trees, which are all visible from her spot.
+pub fn tour(trees: [Spot]) {
+  @her.begin_tour(if prefers_less_motion() { trees[trees.size - 1..] } else { trees })
+}
+
 pub fn start_over() {
   @her = Visitor(gate, first_heading)
   @saved_spot.set(gate)
 }
 
+fn prefers_less_motion() -> Bool { Window.matches_media("(prefers-reduced-motion: reduce)") }
+
 // Someone who prefers less motion arrives at once, unless the motion is what she asked for.
 fn skips_ahead() -> Bool {
-  Window.matches_media("(prefers-reduced-motion: reduce)")
-    and @sight_line.mode is not (:sweeping | :diving)
+  prefers_less_motion() and @sight_line.mode is not (:sweeping | :diving)
 }
 
 task move {

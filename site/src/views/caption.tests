@@ -1,5 +1,5 @@
 import test_tabs { wait }
-import ../helpers { drag_round, open_orchard, orchard, rest, text_of, x_of }
+import ../helpers { close_first_challenge, drag_round, open_orchard, orchard, rest, text_of, x_of }
 
 with test_tabs
 
@@ -68,6 +68,7 @@ test "walking down an avenue goes to its first tree, and a second click goes on 
 
 test "a narrow avenue stays open while she walks down it" {
   tab = open_orchard()
+  close_first_challenge(tab)
   tab.click("Find 3/8")
   rest()
   tab.click("Walk down it")

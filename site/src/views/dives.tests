@@ -1,16 +1,7 @@
-import json
-import test_tabs { BrowserTab, wait }
-import ../helpers { open_orchard, rest, text_of }
+import test_tabs { wait }
+import ../helpers { charted, open_orchard, rest, text_of }
 
 with test_tabs
-
-// The names on the saved chart, in the order that they were found.
-fn charted(tab: BrowserTab) -> Text {
-  saved = json.parse(tab.stored(:local, "notebook") else "")
-  names =
-    saved.at("avenues").items().map(name => "{name.at("across").int()}/{name.at("along").int()}")
-  names.join(" ")
-}
 
 test "the golden ratio's near misses are the Fibonacci fractions" {
   tab = open_orchard()

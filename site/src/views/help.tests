@@ -1,5 +1,5 @@
 import test_tabs
-import ../helpers { open_map, open_orchard, rest, text_of }
+import ../helpers { charted, open_map, open_orchard, rest, text_of }
 
 with test_tabs
 
@@ -22,7 +22,8 @@ test "starting over asks first, and then clears everything" {
   tab.click("Start over")
   tab.click("Cancel")
   tab.click("Back to the orchard")
-  expect text_of(tab, "#solved") == "1 solved" and text_of(tab, ".sign-charted") == "1/5 | 1/5"
+  expect text_of(tab, "#solved") == "1 solved" and charted(tab) == "1/5 6/7"
+  expect text_of(tab, ".caption small") == "Looking north-east · on your chart"
 
   tab.click("Help")
   tab.click("Start over")

@@ -1,5 +1,5 @@
 import test_tabs { BrowserTab, wait }
-import ../helpers { drag_round, open_orchard, orchard, rest, text_of, x_of }
+import ../helpers { close_first_challenge, drag_round, open_orchard, orchard, rest, text_of, x_of }
 
 with test_tabs
 
@@ -30,6 +30,7 @@ test "a tap on a tree turns her to its avenue" {
 
 test "a blossoming tree's sign says whether it's behind another" {
   tab = open_orchard()
+  close_first_challenge(tab)
   drag_round(tab, -0.45)
   expect text_of(tab, ".sign-hidden_blossom") == "A is behind"
     and text_of(tab, ".sign-blossom") == ""
