@@ -8,6 +8,7 @@ import ./state/visit
 import ./views/caption { Caption }
 import ./views/commands
 import ./views/petals { Petals }
+import ./views/remark { Remark }
 import ./views/scene { Scene }
 import ./views/side_panel { SidePanel }
 import ./views/toolbar { Toolbar }
@@ -23,6 +24,7 @@ view Page() {
       <Scene/>
       if quest.celebrate.running { <Petals/> }
       <Toolbar/>
+      <Remark/>
       <Caption/>
     </div>
     <SidePanel/>
