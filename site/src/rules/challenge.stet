@@ -2,7 +2,7 @@
 import ./factors { divides_both }
 import ./sight { Spot, is_visible }
 
-const fewest_trees = 3
+pub const fewest_trees = 3
 
 pub fn sees_all(spot: Spot, trees: [Spot]) -> Bool {
   claim result == every tree in trees { is_visible(spot, tree) }

@@ -7,7 +7,9 @@ import ./sight { Spot, gate, is_visible }
 pub const plot_reach = 6
 
 // What the trees are called, from west to east.
-pub const letters = ["A", "B", "C", "D", "E", "F", "G", "H"]
+pub const letters = ["A", "B", "C", "D", "E", "F", "G", "H", "I", "J", "K", "L"]
+
+const most_trees = 8
 
 // The plot lies a little north of the start, so that its trees are in front of the visitor.
 pub fn plot_middle(start: Spot) -> Spot {
@@ -23,7 +25,8 @@ pub fn numbered(number: Int, start: Spot) -> Challenge {
   claim if max(start.east.abs(), start.north.abs()) < sight.farthest - 12 { result.start == start }
 
   // There are several trees, none is counted twice, and each has a letter.
-  claim result.trees.all_distinct(tree => tree) and 3 <= result.trees.size <= letters.size
+  claim result.trees.all_distinct(tree => tree)
+    and 3 <= result.trees.size <= most_trees <= letters.size
 
   // She needn't leave the map to find the trees, or an answer.
   claim every tree in result.trees { is_within(plot_reach, plot_middle(result.start), tree) }
@@ -41,13 +44,13 @@ pub fn numbered(number: Int, start: Spot) -> Challenge {
 
 // Later challenges have more trees, and each is the most awkward of more candidates.
 fn propose(number: Int, start: Spot, plot: [Spot], edit rng: random.Rng) -> List<Spot> {
-  claim result.all_distinct(tree => tree) and result.size <= letters.size
+  claim result.all_distinct(tree => tree) and result.size <= most_trees
   claim every tree in result { is_within(plot_reach, plot_middle(start), tree) }
 
   difficulty = number.clamp(1, 12)
   var free = square(plot_middle(start), plot_reach - 1).filter(tree => is_ahead(start, tree))
   var answers: List<Spot> = plot, trees = List<Spot>()
-  for count in 0..min(2 + difficulty, letters.size) {
+  for count in 0..min(2 + difficulty, most_trees) {
     invariant trees.size == count and trees.all_distinct(chosen => chosen)
     invariant every spot in free {
       not trees.has(spot) and is_within(plot_reach, plot_middle(start), spot)

@@ -1,0 +1,69 @@
+// The trees that a visitor picks for a challenge of her own.
+import ./planner { is_within, letters, plot_middle, plot_reach }
+import ./sight { Spot, farthest, gate }
+
+pub const most_trees = 12
+
+// How many steps from the start an answer is looked for.
+pub const search_steps = 100
+
+pub type Refusal = on_the_start | off_the_map | too_many
+
+pub type Planting { pub readonly start: Spot, pub readonly trees: List<Spot> }
+  claim has_room(@start)
+  claim @trees.size <= most_trees <= letters.size
+  claim every tree in @trees { is_on_map(@start, tree) and tree != @start }
+  // They're in the order of their letters, and so none is there twice.
+  claim every later in 0..@trees.size {
+    every earlier in 0..later { letter_order(@trees[earlier]) < letter_order(@trees[later]) }
+  }
+
+// Whether all the spots that may be searched are in the orchard.
+fn has_room(start: Spot) -> Bool {
+  max(start.east.abs(), start.north.abs()) <= farthest - search_steps
+}
+
+pub fn is_on_map(start: Spot, spot: Spot) -> Bool {
+  claim if has_room(start) { result == is_within(plot_reach, plot_middle(start), spot) }
+
+  -6 <= spot.east - start.east <= 6 and -2 <= spot.north - start.north <= 10
+}
+
+fn letter_order(tree: Spot) -> (Int, Int) { (tree.east, tree.north) }
+
+pub fn Planting.new(standing: Spot) -> Planting {
+  claim result.trees.is_empty()
+  claim result.start
+    == (if max(standing.east.abs(), standing.north.abs()) <= farthest - 100 {
+      standing
+    } else {
+      gate
+    })
+
+  Planting { start: if has_room(standing) { standing } else { gate }, trees: [] }
+}
+
+// Turns a white spot pink, or a pink one white again.
+pub fn Planting.toggle(edit self, spot: Spot) -> Refusal? {
+  spec was_pink = old @trees.has(spot)
+  claim (result is none)
+    == (was_pink or (is_on_map(@start, spot) and spot != @start and old @trees.size < 12))
+  claim @trees.has(spot) == (result is none and not was_pink)
+  claim every other: Spot {
+    if other != spot { @trees.has(other) == (old @trees).has(other) }
+  }
+
+  claim @start == old @start
+
+  if @trees.find(spot) is some(at) {
+    _ = @trees.remove(at)
+    return none
+  }
+
+  if spot == @start { return :on_the_start }
+  if not is_on_map(@start, spot) { return :off_the_map }
+  if @trees.size == most_trees { return :too_many }
+  at = @trees.find_where(tree => letter_order(spot) < letter_order(tree)) else @trees.size
+  @trees.insert(at, spot)
+  none
+}
