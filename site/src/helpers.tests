@@ -69,10 +69,31 @@ pub fn map_green(tab: BrowserTab, east: Int, north: Int) -> Int {
   min(left.g, right.g)
 }
 
-pub fn pick_on_map(tab: BrowserTab, east: Int, north: Int) {
+fn press_map(tab: BrowserTab, east: Int, north: Int) {
   (x, y) = map_point(tab, east, north)
   tab.point_at(css("#map"), x, y)
   tab.pointer_down()
   tab.pointer_up()
+}
+
+pub fn pick_on_map(tab: BrowserTab, east: Int, north: Int) {
+  press_map(tab, east, north)
   rest()
+}
+
+pub fn plant(tab: BrowserTab, trees: [(Int, Int)]) {
+  for (east, north) in trees { press_map(tab, east, north) }
+}
+
+pub fn open_planting() -> BrowserTab {
+  tab = open_map()
+  tab.click("Plant your own")
+  tab
+}
+
+// Whether the corner of a square on the map is gold.
+pub fn is_marked(tab: BrowserTab, east: Int, north: Int) -> Bool {
+  (x, y) = map_point(tab, east, north)
+  corner = tab.color_at(css("#map"), x + 10.0, y + 10.0)
+  corner.r > 230 and corner.b < 170
 }

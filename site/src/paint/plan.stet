@@ -12,6 +12,7 @@ const white = "#fffaf0"
 const pink = "#c2356f"
 const pale_pink = "#ffbcd4"
 const bark = "#4b3435"
+const dusk = "rgb(22 45 38 / 0.62)"
 const gold = "#ffd75e"
 
 pub data Plan {
@@ -19,7 +20,10 @@ pub data Plan {
   standing: Spot,
   eye: Camera,
   blossoming: List<Spot>,
-  ruled_out: List<Spot>,
+  ruled_out: List<Spot> = [],
+  // Only while she plants is there a cursor. Then every tree is plain pink or white.
+  cursor: Spot? = none,
+  marked: List<Spot> = [],
 }
 
 // The map stays on its plot while she does, and otherwise moves just enough to keep her on it.
@@ -54,21 +58,24 @@ pub fn Plan.paint(self, pen: CanvasRenderingContext2D, width: F64) {
 
   @paint_beam(pen)
   for tree in planner.square(@middle, plot_reach) {
-    is_visible = sight.is_visible(@standing, tree)
-    dot(
-      pen,
-      @point(tree),
-      if is_visible { 0.17 } else { 0.14 },
-      if is_visible { white } else { shade },
-    )
+    is_lit = @is_lit(tree)
+    dot(pen, @point(tree), if is_lit { 0.17 } else { 0.14 }, if is_lit { white } else { shade })
   }
 
-  for spot in @ruled_out { darken(pen, @point(spot)) }
-  for tree in @blossoming { @paint_sight_line(pen, tree) }
+  for spot in @ruled_out { fill_square(pen, @point(spot), dusk) }
+  for tree in @marked { fill_square(pen, @point(tree), gold) }
+  if @cursor is some(spot) {
+    outline(pen, @point(spot))
+  } else {
+    for tree in @blossoming { @paint_sight_line(pen, tree) }
+  }
+
   for i, tree in @blossoming { @paint_blossom(pen, tree, planner.letters[i]) }
   dot(pen, @eye_point(), 0.38, bark)
   dot(pen, @eye_point(), 0.29, gold)
 }
+
+fn Plan.is_lit(self, tree: Spot) -> Bool { @cursor is not none or sight.is_visible(@standing, tree) }
 
 // The line is broken beyond a tree that's in the way.
 fn Plan.paint_sight_line(self, pen: CanvasRenderingContext2D, tree: Spot) {
@@ -82,9 +89,8 @@ fn Plan.paint_sight_line(self, pen: CanvasRenderingContext2D, tree: Spot) {
 
 fn Plan.paint_blossom(self, pen: CanvasRenderingContext2D, tree: Spot, letter: Str) {
   (x, y) = @point(tree)
-  is_visible = sight.is_visible(@standing, tree)
-  dot(pen, (x, y), 0.45, if is_visible { white } else { pale_pink })
-  dot(pen, (x, y), 0.39, if is_visible { pink } else { shade })
+  dot(pen, (x, y), 0.45, if @is_lit(tree) { white } else { pale_pink })
+  dot(pen, (x, y), 0.39, if @is_lit(tree) { pink } else { shade })
 
   // Browsers won't set type that's less than a unit high.
   pen.save()
@@ -138,8 +144,15 @@ fn line(
   pen.stroke()
 }
 
-fn darken(pen: CanvasRenderingContext2D, at: (F64, F64)) {
+fn fill_square(pen: CanvasRenderingContext2D, at: (F64, F64), color: Str) {
   (x, y) = at
-  pen.fill_style = "rgb(22 45 38 / 0.62)"
+  pen.fill_style = color
   pen.fill_rect(x - 0.5, y - 0.5, 1, 1)
+}
+
+fn outline(pen: CanvasRenderingContext2D, at: (F64, F64)) {
+  (x, y) = at
+  pen.stroke_style = white
+  pen.line_width = 0.08
+  pen.stroke_rect(x - 0.5, y - 0.5, 1, 1)
 }

@@ -9,6 +9,14 @@ pub const search_steps = 100
 
 pub type Refusal = on_the_start | off_the_map | too_many
 
+pub fn Refusal.in_words(self) -> Text {
+  match self {
+    :on_the_start => "A pink tree can't stand on the start."
+    :off_the_map => "A pink tree can't stand off the map."
+    :too_many => "There can't be more than {most_trees} pink trees."
+  }
+}
+
 pub type Planting { pub readonly start: Spot, pub readonly trees: List<Spot> }
   claim has_room(@start)
   claim @trees.size <= most_trees <= letters.size

@@ -6,6 +6,7 @@ import ../rules/sieve { HintCount, first_hints, most_hints, one_more_hint }
 import ../rules/planner
 import ../rules/progress { Progress }
 import ../rules/sight { Spot }
+import ./nursery
 import ./visit
 
 // A held key leaves her on each spot until it next repeats, which is too brief to count as a stop.
@@ -18,6 +19,7 @@ pub live number = @saved.value.number
 pub live outcome = @saved.value.outcome
 pub live solved_count = @saved.value.solved_count()
 pub live current = planner.numbered(@number, @start)
+pub live pink_trees = nursery.draft?.trees else @current.trees
 
 // How many hints she has asked for, by the challenge's number.
 live hint_counts = storage.slot("hints", Map<u32, HintCount>())
@@ -56,6 +58,7 @@ task check_where_she_stops {
   restart on visit.spot
 
   await sleep(shortest_stop)
+  if nursery.is_open { return }
   next = @saved.value.after_stopping(@current, visit.spot)
   if next != @saved.value and save(next) { celebrate() }
 }
@@ -76,12 +79,19 @@ pub fn show_answer() {
 
 pub fn begin_next() {
   if @outcome == :open or not save(@saved.value.after_moving_on(visit.spot)) { return }
+  face_the_plot()
+}
 
-  // The new trees are to the north.
-  visit.look(gaze => gaze.aim(visit.first_heading, 1.0))
+// New trees are to the north.
+fn face_the_plot() { visit.look(gaze => gaze.aim(visit.first_heading, 1.0)) }
+
+pub fn begin_planting() {
+  nursery.open(visit.spot)
+  face_the_plot()
 }
 
 pub fn start_over() {
   @saved.set(Progress())
   @hint_counts.set(Map())
+  nursery.close()
 }

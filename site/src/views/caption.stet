@@ -2,6 +2,7 @@
 import icons { Icon }
 import ../rules/avenue { Avenue, Fraction }
 import ../state/notebook
+import ../state/nursery
 import ../state/visit
 import ./toolbar { Tool }
 
@@ -32,7 +33,7 @@ pub view Caption() {
         >
           <Icon name={icons.eye}/><span>"Look behind it"</span>
         </button>
-        <button class="small" on.click={visit.step(way.east, way.north)}>
+        <button class="small" disabled={nursery.is_open} on.click={visit.step(way.east, way.north)}>
           <Icon name={icons.footprints}/><span>"Walk down it"</span>
         </button>
       </div>

@@ -1,10 +1,9 @@
 // The challenge: what it asks, the map, and how each blossoming tree looks from where she stands.
-import ../rules/avenue { Avenue }
-import ../rules/planner
-import ../rules/sight { Spot }
+import ../rules/sight
 import ../state/quest
 import ../state/visit
 import ./orchard_map { OrchardMap }
+import ./tree_list { TreeList }
 
 live trees = quest.current.trees
 live visible_count = @trees.count(tree => sight.is_visible(visit.spot, tree))
@@ -46,9 +45,10 @@ pub view ChallengePanel() {
         <button class="small primary" on.click={quest.begin_next()}>"Next challenge"</button>
       }
     </div>
-    <ul>
-      for i, tree in @trees key i { <TreeRow letter={planner.letters[i]} tree={tree}/> }
-    </ul>
+    <TreeList from={visit.spot} trees={@trees}/>
+    <div class="row">
+      <button class="small" on.click={begin_planting()}>"Plant your own"</button>
+    </div>
   </section>
 }
 
@@ -57,24 +57,7 @@ fn hint_text() -> Text {
   "Skip the dark squares. From each, some pink tree's two offsets share a factor of {factors}."
 }
 
-fn face(tree: Spot) {
-  way = Avenue.toward(tree.east - visit.spot.east, tree.north - visit.spot.north)
-  visit.look(gaze => gaze.face(way))
-}
-
-view TreeRow(letter: Str, tree: Spot) {
-  <li>
-    <button
-      class="plain"
-      class.seen={sight.is_visible(visit.spot, tree)}
-      disabled={tree == visit.spot}
-      on.click={face(tree)}
-    >
-      <b>{letter}</b>
-      <span>
-        {visit.spot.directions_to(tree)}
-        <small>{sight.verdict(visit.spot, tree)}</small>
-      </span>
-    </button>
-  </li>
+fn begin_planting() {
+  quest.begin_planting()
+  Window.focus("map")
 }

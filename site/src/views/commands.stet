@@ -1,5 +1,6 @@
 // What the keys and the toolbar can do.
 import widgets/shortcuts
+import ../state/nursery
 import ../state/visit
 
 const key_turn = 0.035
@@ -62,14 +63,19 @@ pub fn run(command: Command) {
     :lean => visit.toggle_lean()
     :forward => step_ahead(1)
     :back => step_ahead(-1)
-    :north => visit.step(0, 1)
-    :west => visit.step(-1, 0)
-    :south => visit.step(0, -1)
-    :east => visit.step(1, 0)
+    :north => step(0, 1)
+    :west => step(-1, 0)
+    :south => step(0, -1)
+    :east => step(1, 0)
   }
 }
 
 fn step_ahead(rows: Int) {
   (east, north) = visit.eye.nearest_row()
-  visit.step(rows * east, rows * north)
+  step(rows * east, rows * north)
+}
+
+// She stands still while she plants, and the same keys move her cursor.
+fn step(east: Int, north: Int) {
+  if nursery.is_open { nursery.move_cursor(east, north) } else { visit.step(east, north) }
 }

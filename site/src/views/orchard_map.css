@@ -15,3 +15,5 @@ figcaption { display: flex; justify-content: space-evenly; margin-top: 0.3rem; f
 .you::before { background: #ffd75e }
 .seen::before { background: var(--paper) }
 .unseen::before { background: #2c5540 }
+.cursor { width: 10.5rem }
+.cursor::before { border-radius: 0 }

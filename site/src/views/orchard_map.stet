@@ -1,9 +1,12 @@
 // The map, on which the visitor picks a spot to walk to.
 import browser
+import ../motion/camera { Camera }
 import ../paint/frame { Frame }
 import ../paint/plan { Plan }
 import ../paint/surface
 import ../rules/planner
+import ../rules/planting { Planting }
+import ../state/nursery
 import ../state/quest
 import ../state/visit
 import ./commands { Command }
@@ -15,12 +18,31 @@ live middle = plan.middle_for(planner.plot_middle(quest.current.start), visit.sp
 live ruled_out =
   planner.square(@middle, planner.plot_reach).filter(spot => quest.is_ruled_out(spot))
 
-live shown = Plan {
-  middle: @middle,
-  standing: visit.spot,
-  eye: visit.eye,
-  blossoming: quest.current.trees,
-  ruled_out: @ruled_out,
+live shown = if nursery.draft is some(planted) {
+  plan_for_planting(planted)
+} else {
+  plan_for_walking()
+}
+
+fn plan_for_walking() -> Plan {
+  Plan {
+    middle: @middle,
+    standing: visit.spot,
+    eye: visit.eye,
+    blossoming: quest.current.trees,
+    ruled_out: @ruled_out,
+  }
+}
+
+fn plan_for_planting(planted: Planting) -> Plan {
+  Plan {
+    middle: planner.plot_middle(planted.start),
+    standing: planted.start,
+    eye: Camera { spot: planted.start, heading: visit.eye.heading, zoom: visit.eye.zoom },
+    blossoming: planted.trees,
+    cursor: nursery.cursor,
+    marked: nursery.culprits,
+  }
 }
 
 fn keep_painted(canvas: HTMLCanvasElement) {
@@ -34,7 +56,8 @@ fn keep_painted(canvas: HTMLCanvasElement) {
 }
 
 fn choose(event: PointerEvent) {
-  visit.walk_to(@shown.spot_at(event.x / event.width, event.y / event.height) else return)
+  spot = @shown.spot_at(event.x / event.width, event.y / event.height) else return
+  if nursery.is_open { nursery.pick(spot) } else { visit.walk_to(spot) }
 }
 
 table step_for(key: Str) -> Command? {
@@ -48,9 +71,20 @@ table step_for(key: Str) -> Command? {
 // While the map has the focus, the arrows go the way that they point on it.
 fn steer(event: KeyEvent) {
   if event.alt or event.ctrl or event.meta { return }
-  commands.run_by_key(step_for(event.key) else return, event)
+  if nursery.is_open and event.key is "Enter" | " " {
+    if not event.repeat { nursery.pick(nursery.cursor) }
+  } else {
+    commands.run_by_key(step_for(event.key) else return, event)
+  }
+
   event.prevent_default()
   event.stop_propagation()
+}
+
+live label = if nursery.is_open {
+  "A map to plant. The arrow keys move the cursor, and Enter or Space turns its spot pink or white."
+} else {
+  "A map of the orchard. The arrow keys step north, south, west and east."
 }
 
 pub view OrchardMap() {
@@ -61,15 +95,27 @@ pub view OrchardMap() {
         id="map"
         role="application"
         tabindex="0"
-        aria-label="A map of the orchard. The arrow keys step north, south, west and east."
+        aria-label={@label}
         on.mount={await keep_painted(element)}
         on.keydown={steer(event)}
       ></canvas>
     </div>
     <figcaption>
-      <span class="key you">"You"</span>
-      <span class="key seen">"Visible"</span>
-      <span class="key unseen">"Hidden"</span>
+      if nursery.draft is some(planted) {
+        color = if planted.trees.has(nursery.cursor) { "pink" } else { "white" }
+        <span class="key you">"Start"</span>
+        <span id="cursor" class="key cursor" role="status">
+          if nursery.cursor == planted.start {
+            "On the start"
+          } else {
+            "{planted.start.directions_to(nursery.cursor)}: {color}"
+          }
+        </span>
+      } else {
+        <span class="key you">"You"</span>
+        <span class="key seen">"Visible"</span>
+        <span class="key unseen">"Hidden"</span>
+      }
       <span>"↑ North"</span>
     </figcaption>
   </figure>

@@ -19,7 +19,7 @@ var flick = gestures.Flick.new()
 // A drag may begin on a sign, but a tap there is the sign's own.
 var began_on_a_sign = false
 
-live scenery = Picture { frame: @size, camera: visit.eye, blossoming: quest.current.trees }
+live scenery = Picture { frame: @size, camera: visit.eye, blossoming: quest.pink_trees }
 
 fn keep_painted(canvas: HTMLCanvasElement) {
   stamps = Sprites()

@@ -1,9 +1,11 @@
 // The page's title, and the tabs for the chart and the challenge.
 import icons { Icon }
 import widgets/tabs
+import ../state/nursery
 import ./challenge_panel { ChallengePanel }
 import ./chart_panel { ChartPanel }
 import ./help { Help }
+import ./planting_panel { PlantingPanel }
 
 table Tab   | label: Str {
   chart     | "Your avenues"
@@ -34,7 +36,11 @@ pub view SidePanel() {
     <tabs.Panel id="panel">
       match @selected {
         :chart => <ChartPanel/>
-        :challenge => <ChallengePanel/>
+        :challenge => if nursery.draft is some(planted) and nursery.judged is some(judged) {
+          <PlantingPanel planted={planted} judged={judged}/>
+        } else {
+          <ChallengePanel/>
+        }
       }
     </tabs.Panel>
   </aside>

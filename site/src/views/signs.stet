@@ -46,7 +46,7 @@ fn line_signs(way: Avenue) -> List<Sign> {
 // One for each of the challenge's trees that's ahead of her, with the visible ones first.
 fn blossom_signs() -> List<Sign> {
   var signs = List<Sign>()
-  for i, tree in quest.current.trees {
+  for i, tree in quest.pink_trees {
     (east, north) = (tree.east - visit.spot.east, tree.north - visit.spot.north)
     place = visit.eye.place_of(east, north) else continue
     letter = planner.letters[i]

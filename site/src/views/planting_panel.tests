@@ -1,0 +1,105 @@
+import test_tabs { BrowserTab, css, wait }
+import ../helpers {
+  is_marked, map_color, open_map, open_planting, orchard, plant, rest, text_of, x_of,
+}
+
+with test_tabs
+
+fn verdict_on(tab: BrowserTab) -> Text { text_of(tab, "#verdict") }
+
+test "each change gets a verdict, and four trees of different kinds are marked" {
+  tab = open_planting()
+  expect tab.count(css("li")) == 0 and text_of(tab, ".sign-blossom") == ""
+  plant(tab, [(0, 2), (1, 2)])
+  expect verdict_on(tab).starts_with("Too few trees")
+  plant(tab, [(0, 3)])
+  expect verdict_on(tab) == "18 answers on the map." and not is_marked(tab, 0, 3)
+
+  plant(tab, [(1, 3)])
+  expect verdict_on(tab)
+    == "No spot anywhere sees them all: some tree's offsets always share a factor of 2."
+  expect text_of(tab, "#why")
+    .starts_with("A, B, C and D are marked in gold. A tree is an even or odd")
+  expect [(0, 2), (0, 3), (1, 2), (1, 3)].all(((east, north)) => is_marked(tab, east, north))
+
+  // This one is of the same kind as (0, 2), so it isn't to blame.
+  plant(tab, [(0, 4)])
+  expect text_of(tab, "#why").starts_with("A, B, D and E are") and not is_marked(tab, 0, 4)
+  plant(tab, [(0, 4), (1, 3)])
+  expect verdict_on(tab) == "18 answers on the map." and not is_marked(tab, 0, 3)
+  expect text_of(tab, "#position") == "At the gate"
+}
+
+test "nine trees can spoil every spot by a factor of 3" {
+  tab = open_planting()
+  nine = List.filled_by(9, i => (i % 3 * 2 - 2, i / 3 * 2 + 2))
+  plant(tab, nine)
+  expect verdict_on(tab).starts_with("No spot anywhere")
+    and verdict_on(tab).ends_with("factor of 3.")
+  expect text_of(tab, "#why").starts_with("A, B, C, D, E, F, G, H and I are marked in gold. Count")
+  expect nine.all(((east, north)) => is_marked(tab, east, north))
+  plant(tab, [(2, 6)])
+  expect verdict_on(tab) == "9 answers on the map."
+}
+
+test "the start may see them all, picking it plants nothing, and canceling changes nothing" {
+  tab = open_map()
+  tab.click("Hint")
+  before = text_of(tab, "aside")
+  tab.click("Plant your own")
+  plant(tab, [(0, 1), (1, 1), (1, 2), (0, 0)])
+  expect verdict_on(tab) == "The start already sees them all." and tab.count(css("li")) == 3
+  expect tab.is_visible("A pink tree can't stand on the start.")
+  tab.click("Cancel")
+  expect text_of(tab, "aside") == before
+}
+
+test "her trees are pink on the map and in the orchard, until she picks them again" {
+  tab = open_planting()
+  crown = (x_of(tab, 0.32), 290.0)
+  plant(tab, [(1, 2), (0, 2)])
+  pink = tab.color_at(orchard, crown.0, crown.1)
+  expect pink.r > pink.g + 60 and text_of(tab, ".sign-blossom") == "B"
+  expect map_color(tab, 0, 2, nudge: 8.0).r > 180 and map_color(tab, 0, 2, nudge: 8.0).g < 80
+
+  plant(tab, [(1, 2), (0, 2)])
+  white = tab.color_at(orchard, crown.0, crown.1)
+  expect white.r < white.g + 40 and map_color(tab, 0, 2).g > 240
+}
+
+test "twelve trees are lettered A to L, and a thirteenth is refused" {
+  tab = open_planting()
+  plant(tab, List.filled_by(13, i => (6 - i, 10)))
+  expect text_of(tab, "li b") == "A | B | C | D | E | F | G | H | I | J | K | L"
+  expect tab.texts(css("li")).first() == "A 5 west, 10 north Hidden: factor of 5"
+  expect tab.is_visible("There can't be more than 12 pink trees.")
+}
+
+test "she can plant by the keyboard alone, and doesn't walk" {
+  tab = open_planting()
+  for key in ["up", "up", "enter", "d", "space", "w", "enter", "enter"] { tab.press(key) }
+  expect tab.texts(css("li"))
+    == ["A 0 east, 2 north Hidden: factor of 2", "B 1 east, 2 north Visible"]
+  expect text_of(tab, "#cursor") == "1 east, 3 north: white"
+  tab.key_down("enter")
+  tab.key_repeat("enter")
+  expect text_of(tab, "#cursor") == "1 east, 3 north: pink"
+  tab.key_up("enter")
+
+  for key in List.filled(8, "left") + List.filled(8, "down") { tab.press(key) }
+  expect text_of(tab, "#cursor") == "6 west, 2 south: white"
+  tab.click("Next avenue to the left")
+  rest()
+  expect tab.is_disabled("Walk down it") and text_of(tab, "#position") == "At the gate"
+}
+
+test "an answer that she was walking to isn't counted once she has begun to plant" {
+  tab = open_map()
+  tab.press("a")
+  wait(300ms)
+  tab.click("Plant your own")
+  rest()
+  tab.click("Cancel")
+  rest()
+  expect text_of(tab, "#in-sight") == "3 of 3 visible" and text_of(tab, "#solved") == "0 solved"
+}

@@ -1,0 +1,33 @@
+// How each pink tree looks from a spot. Pressing one turns the visitor to face it.
+import ../rules/avenue { Avenue }
+import ../rules/planner
+import ../rules/sight { Spot }
+import ../state/visit
+
+pub view TreeList(from: Spot, trees: [Spot]) {
+  <ul>
+    for i, tree in trees key i { <TreeRow letter={planner.letters[i]} from={from} tree={tree}/> }
+  </ul>
+}
+
+fn face(tree: Spot) {
+  way = Avenue.toward(tree.east - visit.spot.east, tree.north - visit.spot.north)
+  visit.look(gaze => gaze.face(way))
+}
+
+view TreeRow(letter: Str, from: Spot, tree: Spot) {
+  <li>
+    <button
+      class="plain"
+      class.seen={sight.is_visible(from, tree)}
+      disabled={tree == visit.spot}
+      on.click={face(tree)}
+    >
+      <b>{letter}</b>
+      <span>
+        {from.directions_to(tree)}
+        <small>{sight.verdict(from, tree)}</small>
+      </span>
+    </button>
+  </li>
+}
