@@ -42,9 +42,11 @@ pub fn Verdict.in_words(self) -> Text {
   match self {
     :too_few => "Too few trees: a challenge needs at least three."
     :seen_from_start => "The start already sees them all."
-    :impossible(factor, _) => "No spot anywhere sees them all: some tree's offsets always share a factor of {factor}."
+    :impossible(factor, _) =>
+      "No spot anywhere sees them all: some tree's offsets always share a factor of {factor}."
     :on_the_map(answers, _) => "{answers.with_noun("answer", "answers")} on the map."
-    :beyond_the_map(steps, _) => "None on the map. The nearest answer is {steps} steps from the start."
+    :beyond_the_map(steps, _) =>
+      "None on the map. The nearest answer is {steps} steps from the start."
     :not_found => "No answer was found within {search_steps} steps of the start."
   }
 }
