@@ -91,6 +91,20 @@ pub fn open_planting() -> BrowserTab {
   tab
 }
 
+// This has 18 answers on the map, and the nearest is 1 west and 1 south.
+pub const three_trees = [(0, 2), (1, 2), (0, 3)]
+
+pub fn set_own(tab: BrowserTab, trees: [(Int, Int)]) {
+  tab.click("Plant your own")
+  plant(tab, trees)
+  tab.click("Set it")
+}
+
+pub fn reload_map(tab: BrowserTab) {
+  tab.reload()
+  tab.click("Map and challenge")
+}
+
 // Whether the corner of a square on the map is gold.
 pub fn is_marked(tab: BrowserTab, east: Int, north: Int) -> Bool {
   (x, y) = map_point(tab, east, north)

@@ -1,12 +1,14 @@
-// The challenge that the visitor is on, which the browser keeps for her next visit.
+// The challenge that the visitor is on. That's her own if she has one, and otherwise the numbered
+// one, which this file keeps for her next visit.
 import storage
 import widgets/toasts
-import ../rules/challenge { Hint }
-import ../rules/sieve { HintCount, first_hints, most_hints, one_more_hint }
+import ../rules/challenge { Challenge, Hint }
 import ../rules/planner
 import ../rules/progress { Progress }
+import ../rules/sieve { HintCount, first_hints, most_hints, one_more_hint }
 import ../rules/sight { Spot }
 import ./nursery
+import ./own
 import ./visit
 
 // A held key leaves her on each spot until it next repeats, which is too brief to count as a stop.
@@ -14,26 +16,24 @@ const shortest_stop = 250ms
 
 live saved = storage.slot("challenge", Progress())
 live start = @saved.value.start
+live numbered = planner.numbered(@number, @start)
 
 pub live number = @saved.value.number
-pub live outcome = @saved.value.outcome
+pub live outcome = if own.is_set { own.outcome } else { @saved.value.outcome }
 pub live solved_count = @saved.value.solved_count()
-pub live current = planner.numbered(@number, @start)
+pub live current = own.current else @numbered
 pub live pink_trees = nursery.draft?.trees else @current.trees
 
 // How many hints she has asked for, by the challenge's number.
 live hint_counts = storage.slot("hints", Map<u32, HintCount>())
 
-live hints_shown: HintCount = if @outcome == :open {
-  @hint_counts.value.get(@number) else 0
-} else {
-  0
-}
+live hint_count: HintCount = if own.is_set { own.hint_count } else { @hint_counts.value.get(@number) else 0 }
 
-pub live hints: List<Hint> = first_hints(@hints_shown)
-pub live has_more_hints = @hints_shown < most_hints
+pub live hints: List<Hint> = first_hints(if @outcome == :open { @hint_count } else { 0 })
+pub live has_more_hints = @hint_count < most_hints
 
 pub fn take_hint() {
+  if own.is_set { return own.take_hint() }
   current_number = @number
   @hint_counts.change(
     counts => counts[current_number] = one_more_hint(counts.get(current_number) else 0)
@@ -59,7 +59,18 @@ task check_where_she_stops {
 
   await sleep(shortest_stop)
   if nursery.is_open { return }
-  next = @saved.value.after_stopping(@current, visit.spot)
+  if visit.walked_for_own { check_own() } else { check_numbered() }
+}
+
+fn check_own() {
+  set = own.current else return
+  if set.is_solved_at(visit.spot) and own.finish(:solved) { celebrate() }
+}
+
+fn check_numbered() {
+  own.catch_up()
+  if own.is_set { return }
+  next = @saved.value.after_stopping(@numbered, visit.spot)
   if next != @saved.value and save(next) { celebrate() }
 }
 
@@ -67,18 +78,20 @@ pub action celebrate() {
   restart if running
 
   visit.tour(@current.trees)
-  toasts.show("Challenge {@number} solved: every pink tree is visible from here.", kind: :success)
+  name = if own.is_set { "Your challenge is" } else { "Challenge {@number}" }
+  toasts.show("{name} solved: every pink tree is visible from here.", kind: :success)
   await sleep(6s)
 }
 
 pub fn show_answer() {
-  if not save(@saved.value.after_being_shown()) { return }
+  is_shown = if own.is_set { own.finish(:shown) } else { save(@saved.value.after_being_shown()) }
+  if not is_shown { return }
   visit.walk_to(@current.answer)
   visit.tour(@current.trees)
 }
 
 pub fn begin_next() {
-  if @outcome == :open or not save(@saved.value.after_moving_on(visit.spot)) { return }
+  if own.is_set or @outcome == :open or not save(@saved.value.after_moving_on(visit.spot)) { return }
   face_the_plot()
 }
 
@@ -90,8 +103,24 @@ pub fn begin_planting() {
   face_the_plot()
 }
 
+pub fn begin_own(set: Challenge) {
+  nursery.close()
+  visit.note_where_she_leaves()
+  own.set(set)
+  visit.walk_to(set.start)
+  face_the_plot()
+}
+
+pub fn go_back_to_numbered() {
+  own.drop()
+  if own.is_set { return }
+  visit.walk_back_from_own()
+  face_the_plot()
+}
+
 pub fn start_over() {
   @saved.set(Progress())
   @hint_counts.set(Map())
   nursery.close()
+  own.start_over()
 }

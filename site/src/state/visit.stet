@@ -3,13 +3,19 @@ import storage
 import ../motion/gaze { Gaze }
 import ../motion/visitor { Visitor }
 import ../rules/sight { Spot, gate }
+import ./own
 
 // She begins between two avenues, so that the first one is hers to find.
 pub const first_heading = 0.12
 
+// Her spot in a challenge of her own is saved apart, so the other stays where she left it.
 live saved_spot = storage.slot("spot", gate)
+live saved_own_spot = storage.slot("own_spot", gate)
 
-var her = Visitor(@saved_spot.value, first_heading)
+var her = Visitor(if own.is_set { @saved_own_spot.value } else { @saved_spot.value }, first_heading)
+
+// Whether her last walk was part of a challenge of her own, which may have been dropped since.
+pub var walked_for_own = own.is_set
 
 pub live eye = @her.eye()
 pub live sight_line = @her.gaze
@@ -33,7 +39,19 @@ pub fn toggle_lean() { @her.toggle_lean() }
 
 pub fn walk_to(destination: Spot) {
   @her.walk_to(destination)
-  @saved_spot.set(destination)
+  @walked_for_own = own.is_set
+  if own.is_set { @saved_own_spot.set(destination) } else { @saved_spot.set(destination) }
+}
+
+// Another tab may have saved its own spot since she last moved.
+pub fn note_where_she_leaves() {
+  if not own.is_set { @saved_spot.set(@spot) }
+}
+
+pub fn walk_back_from_own() {
+  @saved_spot.read_again()
+  @her.walk_to(@saved_spot.value)
+  @walked_for_own = true
 }
 
 pub fn step(east: Int, north: Int) { walk_to(@spot.moved(east, north) else return) }
@@ -45,7 +63,9 @@ pub fn tour(trees: [Spot]) {
 
 pub fn start_over() {
   @her = Visitor(gate, first_heading)
+  @walked_for_own = false
   @saved_spot.set(gate)
+  @saved_own_spot.set(gate)
 }
 
 fn prefers_less_motion() -> Bool { Window.matches_media("(prefers-reduced-motion: reduce)") }

@@ -1,5 +1,7 @@
 // The challenge: what it asks, the map, and how each blossoming tree looks from where she stands.
+import ../rules/planting
 import ../rules/sight
+import ../state/own
 import ../state/quest
 import ../state/visit
 import ./orchard_map { OrchardMap }
@@ -12,7 +14,9 @@ pub view ChallengePanel() {
   <section class="stack" tabindex="-1">
     <hgroup>
       <div class="row">
-        <h2>"Challenge {quest.number}"</h2>
+        <h2>
+          if own.is_set { "Your challenge" } else { "Challenge {quest.number}" }
+        </h2>
         <span id="solved" class="badge end">"{quest.solved_count} solved"</span>
       </div>
       <p id="task" aria-live="polite">
@@ -22,6 +26,7 @@ pub view ChallengePanel() {
           :solved => <strong>
             "You found a spot where no trunk hides any of the {@trees.size} pink trees!"
           </strong>
+          :shown if own.is_set => "You were shown a spot for this one."
           :shown => "You were shown a spot for this one. The next is yours to find."
         }
       </p>
@@ -41,14 +46,25 @@ pub view ChallengePanel() {
         >
           "Back to start"
         </button>
-      } else {
+      } else if not own.is_set {
         <button class="small primary" on.click={quest.begin_next()}>"Next challenge"</button>
       }
     </div>
-    <TreeList from={visit.spot} trees={@trees}/>
     <div class="row">
       <button class="small" on.click={begin_planting()}>"Plant your own"</button>
+      if own.is_set {
+        <button class="small" on.click={quest.go_back_to_numbered()}>
+          "Back to challenge {quest.number}"
+        </button>
+      }
     </div>
+    if quest.outcome == :open
+        and not planting.is_on_map(quest.current.start, quest.current.answer) {
+      <p id="beyond" class="muted">
+        "The answers lie beyond the map. Walk past its edge with the keys, or down an avenue, and it follows you."
+      </p>
+    }
+    <TreeList from={visit.spot} trees={@trees}/>
   </section>
 }
 

@@ -3,6 +3,7 @@ import ../rules/planner
 import ../rules/planting { Planting }
 import ../rules/verdict { Verdict }
 import ../state/nursery
+import ../state/quest
 import ../state/visit
 import ./orchard_map { OrchardMap }
 import ./tree_list { TreeList }
@@ -13,6 +14,9 @@ pub view PlantingPanel(planted: Planting, judged: Verdict) {
       <div class="row">
         <h2>"Plant your own"</h2>
         <button class="small end" on.click={cancel()}>"Cancel"</button>
+        <button class="small primary" disabled={judged.challenge() is none} on.click={set_it()}>
+          "Set it"
+        </button>
       </div>
       <p id="verdict" role="status">
         {judged.in_words()}
@@ -32,6 +36,11 @@ pub view PlantingPanel(planted: Planting, judged: Verdict) {
     }
     <TreeList from={planted.start} trees={planted.trees}/>
   </section>
+}
+
+fn set_it() {
+  quest.begin_own(nursery.judged?.challenge() else return)
+  Window.focus("map")
 }
 
 fn cancel() {

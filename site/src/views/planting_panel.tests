@@ -11,11 +11,13 @@ test "each change gets a verdict, and four trees of different kinds are marked" 
   tab = open_planting()
   expect tab.count(css("li")) == 0 and text_of(tab, ".sign-blossom") == ""
   plant(tab, [(0, 2), (1, 2)])
-  expect verdict_on(tab).starts_with("Too few trees")
+  expect verdict_on(tab).starts_with("Too few trees") and tab.is_disabled("Set it")
   plant(tab, [(0, 3)])
   expect verdict_on(tab) == "18 answers on the map." and not is_marked(tab, 0, 3)
+  expect tab.is_enabled("Set it")
 
   plant(tab, [(1, 3)])
+  expect tab.is_disabled("Set it")
   expect verdict_on(tab)
     == "No spot anywhere sees them all: some tree's offsets always share a factor of 2."
   expect text_of(tab, "#why")
@@ -49,7 +51,7 @@ test "the start may see them all, picking it plants nothing, and canceling chang
   tab.click("Plant your own")
   plant(tab, [(0, 1), (1, 1), (1, 2), (0, 0)])
   expect verdict_on(tab) == "The start already sees them all." and tab.count(css("li")) == 3
-  expect tab.is_visible("A pink tree can't stand on the start.")
+  expect tab.is_visible("A pink tree can't stand on the start.") and tab.is_disabled("Set it")
   tab.click("Cancel")
   expect text_of(tab, "aside") == before
 }
