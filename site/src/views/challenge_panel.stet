@@ -5,6 +5,7 @@ import ../state/own
 import ../state/quest
 import ../state/visit
 import ./orchard_map { OrchardMap }
+import ./sharing { CopyLink }
 import ./tree_list { TreeList }
 
 live trees = quest.current.trees
@@ -51,6 +52,7 @@ pub view ChallengePanel() {
       }
     </div>
     <div class="row">
+      if own.current is some(set) { <CopyLink set={set}/> }
       <button class="small" on.click={begin_planting()}>"Plant your own"</button>
       if own.is_set {
         <button class="small" on.click={quest.go_back_to_numbered()}>

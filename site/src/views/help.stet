@@ -43,6 +43,10 @@ pub view Help(on.close) {
         "Wherever trees line up, a clear lane opens on each side of them. The line of those two is named 2/5, "
         "as are its three mirror images. The simpler the fraction, the wider the avenue."
       </p>
+      <p>
+        <strong>"Your own challenge. "</strong>
+        "Under the map, you can plant pink trees of your own and send them to a friend. Some patterns can't be seen from anywhere."
+      </p>
       <details>
         <summary>"Keys"</summary>
         <shortcuts.Sheet commands={commands.listed}/>

@@ -6,6 +6,7 @@ import ./challenge_panel { ChallengePanel }
 import ./chart_panel { ChartPanel }
 import ./help { Help }
 import ./planting_panel { PlantingPanel }
+import ./sharing
 
 table Tab   | label: Str {
   chart     | "Your avenues"
@@ -15,6 +16,10 @@ table Tab   | label: Str {
 pub view SidePanel() {
   var selected = Tab.chart
   var shows_help = false
+
+  task follow_link {
+    if sharing.open_link() { @selected = :challenge }
+  }
 
   <aside class="stack">
     <header>

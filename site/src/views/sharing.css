@@ -1,0 +1,1 @@
+label { order: 1; width: 100% }
