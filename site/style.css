@@ -32,9 +32,20 @@ button[aria-pressed="true"] { background: var(--bark); color: white }
 
 /* On a phone, the orchard stays at the top while the panel scrolls under it. */
 @media (max-width: 52rem) and (orientation: portrait) {
-  main { grid-template: 52dvh 48dvh / minmax(0, 1fr) }
-  aside { padding: 0.5rem max(0.75rem, (100vw - 30rem) / 2) 1rem; --gap: 0.5rem }
+  /* The panel needs 29.5rem to show the whole map, and gets it if that leaves the orchard 20rem. */
+  main {
+    --stage-height: clamp(min(52dvh, 20rem), 100dvh - 29.5rem, 52dvh);
+    grid-template: var(--stage-height) calc(100dvh - var(--stage-height)) / minmax(0, 1fr);
+  }
+
+  aside { padding: 0.25rem max(0.75rem, (100vw - 30rem) / 2) 1rem; --gap: 0.25rem }
+  aside section { --gap: 0.5rem }
   h1 { font-size: 1.25rem }
+
+  /* The caption goes under the scene, where it can't cover a sign. */
+  .stage { display: grid; grid-template: minmax(0, 1fr) auto / minmax(0, 1fr) }
+  .stage .scene { position: relative }
+  .stage .caption { position: static; width: 100%; max-width: none; border-bottom: 1px solid var(--border); border-radius: 0; background: var(--paper); box-shadow: none }
 }
 
 /* If there's no room for both either way, as in a magnified browser, the whole page scrolls. */

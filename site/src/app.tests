@@ -1,5 +1,5 @@
 import test_tabs { BrowserTab, css, wait }
-import ./helpers { drag_round, open_orchard, orchard, rest, text_of, x_of }
+import ./helpers { drag_round, open_map, open_orchard, orchard, plant, rest, text_of, x_of }
 
 with test_tabs
 
@@ -102,6 +102,53 @@ test "the page fits a phone" {
   for panel in ["Map and challenge", "Your avenues"] {
     tab.click(panel)
     expect not tab.overflows_horizontally(css("html, aside, .caption, .toolbar"))
+  }
+}
+
+fn shows_scene_and_map(tab: BrowserTab) -> Bool {
+  [scene, panel, words, map] =
+    tab.bounding_boxes(css("#orchard, aside, hgroup, #map")) else return false
+  scene.y == 0.0
+    and scene.height >= 250.0
+    and scene.y + scene.height <= panel.y <= words.y
+    and map.width >= 270.0
+    and map.y + map.height <= 800.0
+    and not tab.overflows_horizontally(css("html, aside"))
+}
+
+test "at 390 by 800, the scene and the whole map are on the first screen, whatever the panel says" {
+  set_time_limit(120s)
+  tab = open_map()
+  tab.resize(390, 800)
+  expect shows_scene_and_map(tab)
+  for _ in 0..5 { tab.click("Hint") }
+  expect shows_scene_and_map(tab)
+
+  tab.click(css("li:last-child button"))
+  tab.click("Plant your own")
+  top = tab.bounding_box(css("#map")).y
+  for tree in [(0, 1), (1, 1), (1, 2), (0, 2), (0, 1)] {
+    plant(tab, [tree])
+    expect shows_scene_and_map(tab) and tab.bounding_box(css("#map")).y == top
+  }
+
+  tab.click("Set it")
+  expect shows_scene_and_map(tab)
+  tab.click("Show me")
+  rest()
+  expect shows_scene_and_map(tab)
+}
+
+test "at 390 by 800, the caption doesn't cover the nearest tree's sign, wherever it is in the view" {
+  set_time_limit(120s)
+  tab = open_orchard()
+  tab.resize(390, 800)
+  tab.click("Next avenue to the left")
+  for key in ["+", "0"] + List.filled(4, "right") {
+    for _ in 0..4 { tab.press(key) }
+    rest()
+    sign = tab.bounding_box("Face 0/1 north")
+    expect sign.y + sign.height <= tab.bounding_box(css(".caption")).y
   }
 }
 

@@ -78,4 +78,5 @@ fn hint_text() -> Text {
 fn begin_planting() {
   quest.begin_planting()
   Window.focus("map")
+  Window.scroll("side", 0, 0)
 }

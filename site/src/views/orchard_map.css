@@ -17,3 +17,7 @@ figcaption { display: flex; justify-content: space-evenly; margin-top: 0.3rem; f
 .unseen::before { background: #2c5540 }
 .cursor { width: 10.5rem }
 .cursor::before { border-radius: 0 }
+
+@media (max-width: 52rem) and (orientation: portrait) {
+  figure { width: min(100%, max(17rem, 48dvh - 12.5rem)) }
+}

@@ -21,7 +21,7 @@ pub view SidePanel() {
     if sharing.open_link() { @selected = :challenge }
   }
 
-  <aside class="stack">
+  <aside id="side" class="stack">
     <header>
       <h1>"The Endless Almond Orchard"</h1>
       <button class="ghost icon" aria-label="Help" on.click={@shows_help = true}>
