@@ -75,7 +75,9 @@ pub fn Plan.paint(self, pen: CanvasRenderingContext2D, width: F64) {
   dot(pen, @eye_point(), 0.29, gold)
 }
 
-fn Plan.is_lit(self, tree: Spot) -> Bool { @cursor is not none or sight.is_visible(@standing, tree) }
+fn Plan.is_lit(self, tree: Spot) -> Bool {
+  @cursor is not none or sight.is_visible(@standing, tree)
+}
 
 // The line is broken beyond a tree that's in the way.
 fn Plan.paint_sight_line(self, pen: CanvasRenderingContext2D, tree: Spot) {

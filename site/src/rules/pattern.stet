@@ -22,6 +22,15 @@ pub fn write(set: Challenge) -> Text {
 
 // The trees are planted and judged as she would have, so text can set nothing that she couldn't.
 pub fn read(text: Str, standing: Spot) -> Challenge {
+  claim if succeeds {
+    result.start == Planting(standing).start
+      and result.trees.size <= 12
+      and result.trees.all_distinct(tree => tree)
+      and every tree in result.trees {
+        planting.is_on_map(result.start, tree) and tree != result.start
+      }
+  }
+
   var numbers = List<Int>()
   for part in text.split(',') { numbers.push(part.to_int() else fail Fault.not_numbers) }
   if numbers.size % 2 != 0 { fail Fault.half_a_pair }

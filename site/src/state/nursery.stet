@@ -1,4 +1,5 @@
-// The trees that the visitor is picking for a challenge of her own. They aren't saved until it's set.
+// The trees that the visitor is picking for a challenge of her own. They aren't saved until it's
+// set.
 import widgets/toasts
 import ../rules/planting { Planting, is_on_map }
 import ../rules/sight { Spot, gate }

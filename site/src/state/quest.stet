@@ -27,7 +27,11 @@ pub live pink_trees = nursery.draft?.trees else @current.trees
 // How many hints she has asked for, by the challenge's number.
 live hint_counts = storage.slot("hints", Map<u32, HintCount>())
 
-live hint_count: HintCount = if own.is_set { own.hint_count } else { @hint_counts.value.get(@number) else 0 }
+live hint_count: HintCount = if own.is_set {
+  own.hint_count
+} else {
+  @hint_counts.value.get(@number) else 0
+}
 
 pub live hints: List<Hint> = first_hints(if @outcome == :open { @hint_count } else { 0 })
 pub live has_more_hints = @hint_count < most_hints
@@ -45,6 +49,9 @@ pub fn is_ruled_out(spot: Spot) -> Bool { @current.rules_out(spot, @hints) }
 // A tab that was asleep may have missed another's saves. Then this catches up and returns false,
 // so that she doesn't lose what she solved there.
 fn save(next: Progress) -> Bool {
+  // The numbered challenge waits while she plants or plays her own.
+  if own.is_set or nursery.is_open { return false }
+
   seen = @saved.value
   @saved.change(newest => {
     if newest != seen { return false }
@@ -69,7 +76,6 @@ fn check_own() {
 
 fn check_numbered() {
   own.catch_up()
-  if own.is_set { return }
   next = @saved.value.after_stopping(@numbered, visit.spot)
   if next != @saved.value and save(next) { celebrate() }
 }
@@ -91,7 +97,8 @@ pub fn show_answer() {
 }
 
 pub fn begin_next() {
-  if own.is_set or @outcome == :open or not save(@saved.value.after_moving_on(visit.spot)) { return }
+  if @outcome == :open or not save(@saved.value.after_moving_on(visit.spot)) { return }
+
   face_the_plot()
 }
 
@@ -99,11 +106,15 @@ pub fn begin_next() {
 fn face_the_plot() { visit.look(gaze => gaze.aim(visit.first_heading, 1.0)) }
 
 pub fn begin_planting() {
+  claim save never called
+
   nursery.open(visit.spot)
   face_the_plot()
 }
 
 pub fn begin_own(set: Challenge) {
+  claim save never called
+
   nursery.close()
   visit.note_where_she_leaves()
   own.set(set)

@@ -49,7 +49,6 @@ pub fn note_where_she_leaves() {
 }
 
 pub fn walk_back_from_own() {
-  @saved_spot.read_again()
   @her.walk_to(@saved_spot.value)
   @walked_for_own = true
 }

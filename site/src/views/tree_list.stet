@@ -6,7 +6,9 @@ import ../state/visit
 
 pub view TreeList(from: Spot, trees: [Spot]) {
   <ul>
-    for i, tree in trees key i { <TreeRow letter={planner.letters[i]} from={from} tree={tree}/> }
+    for i, tree in trees key i {
+      <TreeRow letter={planner.letters[i]} from={from} tree={tree}/>
+    }
   </ul>
 }
 
