@@ -147,12 +147,6 @@ proof fn one_kind_shares_its_factor(spot: Spot, tree: Spot, factor: Int) {
 proof fn same_remainder(a: Int, b: Int, factor: Int) {
   require factor == 2 or factor == 3
   claim (a.floor_mod(factor) == b.floor_mod(factor)) == ((b - a) % factor == 0)
-
-  if factor == 2 {
-    prove (a.floor_mod(2) == b.floor_mod(2)) == ((b - a) % 2 == 0)
-  } else {
-    prove (a.floor_mod(3) == b.floor_mod(3)) == ((b - a) % 3 == 0)
-  }
 }
 
 // One tree of each kind, if there are trees of every kind.
