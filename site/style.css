@@ -42,6 +42,9 @@ button[aria-pressed="true"] { background: var(--bark); color: white }
   aside section { --gap: 0.5rem }
   h1 { font-size: 1.25rem }
 
+  /* Any lower, a toast would hide the pink trees as she's turned past them. */
+  .toasts { --toasts-inset: 0.1rem auto auto 0.75rem }
+
   /* The caption goes under the scene, where it can't cover a sign. */
   .stage { display: grid; grid-template: minmax(0, 1fr) auto / minmax(0, 1fr) }
   .stage .scene { position: relative }

@@ -193,6 +193,15 @@ test "random use never breaks the page" {
   open_orchard().run_random_steps(60)
 }
 
+test "random use never breaks the page while she plays or plants her own" {
+  set_time_limit(3m)
+  tab = open_orchard()
+  tab.visit("/?trees=0,2,0,3,1,2")
+  tab.set_frame_rate(4)
+  if each(false, true) { tab.click("Plant your own") }
+  tab.run_random_steps(40)
+}
+
 test "a held key walks at her own pace" {
   tab = open_orchard()
   tab.key_down("up")
