@@ -71,11 +71,31 @@ at the spot that it's given, unless that's within 12 rows of the orchard's edge.
 listing a plot misses no spot, that the search finds an answer if the spots that it tries include one,
 and that any spot that sees every tree counts as an answer and no other does.
 
+That first proof covers your own challenges too, whether planted, linked or reloaded. It's also proved
+that a pick changes only its own spot, and is refused just when it's the start, off the map or a
+thirteenth tree, and that planted trees are in letter order. One that's read from a link or a save has
+at most 12 different trees, all on its map and none on its start.
+
+**"No spot anywhere" is true whenever it's the verdict.** It's proved that no spot in the orchard then
+sees all the trees, and that no other verdict begins with those words. The four or nine trees to blame
+are among yours, and spoil every spot by the factor that's named. The first three verdicts are each
+proved to be given exactly when they're the first to apply, with 2 before 3.
+
+**What you plant can be set exactly when it's a puzzle with an answer within reach,** which is on the
+map or within the steps that are searched. It's proved that the answer that's kept for "Show me" is the
+nearest on the map, or the nearest anywhere if the map has none, with ties going south and then west,
+and that verdict 5 gives its steps. The count in verdict 4 is only tested.
+
 **Hints rule out just the spots that their factors spoil,** and so never an answer. That's proved for
-any list of factors.
+any list of factors. It's also proved that all five leave only answers on a challenge's plot. Beyond
+the plot, a factor of 13 or more can still spoil a light square.
 
 **A solved challenge counts once, and one that you were shown doesn't count.** That's proved of each
 of the three steps: stopping on a spot, being shown an answer, and moving on.
+
+**Neither beginning to plant nor setting your own calls the function that saves your progress** through
+the numbered challenges. That's proved. That it saves nothing while you plant or play is checked on
+every call, and that going back solves nothing is only tested.
 
 **Starting over waits for a yes.** It's proved that no handler calls the functions that clear the
 chart, the challenges and your spot until a dialog has been confirmed. That rests on Stet's
@@ -84,7 +104,7 @@ only tested.
 
 ## What's only tested
 
-Apart from that last one, the proofs stop at the edge of rules/. That the page gives those functions
+Apart from those last two, the proofs stop at the edge of rules/. That the page gives those functions
 the right values, and shows their answers, is only tested.
 
 - **The scene.** At each doubling of the zoom and in eight directions, the trees to paint and the open
@@ -92,17 +112,22 @@ the right values, and shows their answers, is only tested.
   within 59 rows in the middle of a walk. In two views, the nearer trunks are read back from the
   canvas. Shapes and colors are only spot-checked.
 - **The map and the hints.** Its trees are read back on every side, and all 169 squares after each of
-  the hints 2, 3 and 5.
+  the hints 2, 3 and 5. In challenge 2, the light squares are counted after all five.
+- **Your own challenge.** The ticket's cases are played through the page. Generated plantings are
+  compared with a plain model of the verdicts, and read back from their links. No planting is known that
+  gets verdict 6 (the farthest answer found is 36 steps away), so that's tested with a shorter search.
+  The words for a browser that won't copy a link aren't tested, since the test browser always will.
+- **The turn past the pink trees,** what ends it, and what flowers.
 - **The chart's sheets.** Each avenue that zooming can open is tried, and flowers once on its sheet,
   in the right place. Climbing reaches every flower of a generated chart.
 - **The planner.** The first 300 challenges are all planned, and all differ. Numbers 8 to 13 have far
-  fewer answers than the first. There are eight letters, and a plot is 13 rows by 13. Nothing proves
+  fewer answers than the first. There are at most eight trees, and a plot is 13 rows by 13. Nothing proves
   that planning ends for every number.
 - **That a saved challenge keeps its trees.** They're planned again from its number, so
   planner.tests pins 15 patterns. If one changes, so does a visitor's challenge in progress.
-- **The three dives,** by the near misses that each one charts.
+- **The three dives,** by the near misses that each one charts, and what it says of the last.
 - All other words and signs, and turning, zooming and walking, including what counts as a stop.
-- The layout, in windows from 320 pixels by 200.
+- The layout, in windows from 320 pixels by 200, and the first screen at 390 by 800.
 - Saving, a full storage, a damaged chart, and use from two tabs, including one that missed the
   other's saves.
 
@@ -111,7 +136,8 @@ the right values, and shows their answers, is only tested.
 What's saved is checked as it's read. An avenue that's damaged, isn't in lowest terms, or is too narrow
 ever to have been found is left off the chart, and the others are kept. A chart that isn't a JSON list,
 a spot outside the orchard, or more solved challenges than were set, is treated as if it hadn't been
-saved.
+saved. So is a damaged count of hints. Your own challenge is read as a link is, and judged again. If it
+fails, you're back on the numbered one, where you left it.
 
 ## Choices that the brief left open
 
@@ -134,6 +160,9 @@ saved.
   been set aren't saved. Canceling goes back to the challenge that you were on, even one of your own.
 - A challenge of your own starts at the gate if you're within 100 rows of the orchard's edge, so that
   every spot that's searched can be walked to. You're taken there once it's set.
+- Canceling or going back never solves the numbered challenge. If you left it on your way to an answer,
+  you have to step off that spot and back, or reload.
+- A link's query is taken out of the address as soon as it's read, even if it can't be set.
 
 The owner has settled these four:
 
