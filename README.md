@@ -11,7 +11,8 @@ and each is named by a fraction: 2/5 goes two rows across for every five along.
 - **Walk** by the map, with W, A, S and D, or with ↑ and ↓. Each **challenge** asks for a spot from
   which all the pink trees are visible. Hints sieve the map, by 2, 3, 5, 7 and then 11. At an answer,
   you're turned past each pink tree.
-- **Plant your own** challenge, and send it to a friend as a link.
+- **Plant your own** challenge, and send it to a friend as a link. Or ask for **one more tree** in a
+  challenge that's over.
 - **Zoom along the golden ratio,** root two or pi, and watch their near misses slide by. The page says
   how close the last one is.
 
@@ -46,6 +47,26 @@ These must always hold:
 - No challenge, whether planted, linked or reloaded, is set until a spot that solves it has been found.
 - The page says that no spot anywhere will do only when that's true.
 - Planting, playing or opening a link never changes your numbered challenge or your count solved.
+
+## One more tree
+
+It's offered while you stand on an answer to a challenge that's solved or shown, numbered or your own.
+It isn't once there are 12 trees, or if the start is within 100 rows of the orchard's edge.
+
+It turns pink one tree that's hidden from you, on the map for planting and not on the start. The tree
+also has to leave a challenge that you could have set, with verdict 4 or 5. Of the trees that will do, it
+takes the fewest steps from you, then the southernmost, then the westernmost. If none will do, the page
+says so and changes nothing.
+
+The result is a challenge of your own, in place of any that you had. It has the same start, is open, has
+no hints, and is lettered afresh. You stay on your spot and are turned toward the new tree, and the page
+says its letter.
+
+These must always hold, as well as the three above:
+
+- Every tree that was pink stays pink, in the same place, and exactly one is added.
+- The new tree is hidden from the spot where you asked for it.
+- What you had already solved stays solved, and is counted once.
 
 ## The rules, and what's proved
 
@@ -156,6 +177,17 @@ fails, you're back on the numbered one, where you left it.
   isn't counted.
 - The chart, the challenges, their hints and your spot are kept in the browser. Help has a button to
   start over.
+- A tree won't do for "One more tree" if it would leave no answer, since no challenge is set without
+  one. The next nearest is tried. Nor will the tree whose place you've taken, which isn't hidden.
+- You don't stand on an answer until you've arrived, so "One more tree" isn't offered on the way there.
+
+The owner has settled these:
+
+- The limits of ×16,384 and a billion rows are endless enough.
+- Only a numbered challenge's number is saved, and not its trees. So the planner mustn't change.
+- Saves needn't outlast a crash. A browser that's killed can lose its last minute of them.
+- If another tab changes the challenge while you're on an answer, that spot doesn't count until you
+  step off and back, or reload. So a forgotten tab can't solve a challenge for you.
 - You stand still while you plant, and the keys that step move a cursor on the map. Trees that haven't
   been set aren't saved. Canceling goes back to the challenge that you were on, even one of your own.
 - A challenge of your own starts at the gate if you're within 100 rows of the orchard's edge, so that
@@ -163,14 +195,6 @@ fails, you're back on the numbered one, where you left it.
 - Canceling or going back never solves the numbered challenge. If you left it on your way to an answer,
   you have to step off that spot and back, or reload.
 - A link's query is taken out of the address as soon as it's read, even if it can't be set.
-
-The owner has settled these four:
-
-- The limits of ×16,384 and a billion rows are endless enough.
-- Only a numbered challenge's number is saved, and not its trees. So the planner mustn't change.
-- Saves needn't outlast a crash. A browser that's killed can lose its last minute of them.
-- If another tab changes the challenge while you're on an answer, that spot doesn't count until you
-  step off and back, or reload. So a forgotten tab can't solve a challenge for you.
 
 ## The code
 
