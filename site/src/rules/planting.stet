@@ -51,6 +51,32 @@ pub fn Planting.new(standing: Spot) -> Planting {
   Planting { start: if has_room(standing) { standing } else { gate }, trees: [] }
 }
 
+// Whether she could have planted these trees herself, from this start.
+pub spec fn can_plant(start: Spot, trees: [Spot]) -> Bool {
+  max(start.east.abs(), start.north.abs()) <= farthest - 100
+    and trees.size <= 12
+    and trees.all_distinct(tree => tree)
+    and every tree in trees { is_on_map(start, tree) and tree != start }
+}
+
+// Unlike `new`, this never moves the start to the gate.
+pub fn Planting.of(start: Spot, trees: [Spot]) -> Planting? {
+  claim (result is not none) == can_plant(start, trees)
+  claim if result is some(planted) {
+    planted.start == start
+      and planted.trees.size == trees.size
+      and every tree: Spot { planted.trees.has(tree) == trees.has(tree) }
+  }
+
+  if not has_room(start) { return none }
+  var planted = Planting(start)
+  for tree in trees {
+    if planted.trees.has(tree) or planted.toggle(tree) is not none { return none }
+  }
+
+  planted
+}
+
 // Turns a white spot pink, or a pink one white again.
 pub fn Planting.toggle(edit self, spot: Spot) -> Refusal? {
   spec was_pink = old @trees.has(spot)

@@ -89,7 +89,7 @@ spec fn is_spoiled(spot: Spot, trees: [Spot], factor: Int) -> Bool {
   }
 }
 
-spec fn is_no_worse(start: Spot, one: Spot, other: Spot) -> Bool {
+pub spec fn is_no_worse(start: Spot, one: Spot, other: Spot) -> Bool {
   if start.steps_to(one) != start.steps_to(other) {
     return start.steps_to(one) < start.steps_to(other)
   }
@@ -125,7 +125,7 @@ fn set_nearest(start: Spot, trees: [Spot], answers: [Spot]) -> Challenge? {
 }
 
 // The nearest comes first, then the southernmost, and then the westernmost.
-fn rank(start: Spot, spot: Spot) -> (Int, Int, Int) {
+pub fn rank(start: Spot, spot: Spot) -> (Int, Int, Int) {
   (start.steps_to(spot), spot.north, spot.east)
 }
 

@@ -1,0 +1,84 @@
+// "One more tree", which spoils the answer that the visitor stands on.
+import ./challenge { Challenge }
+import ./planner { plot_middle, plot_reach, square }
+import ./planting { Planting, can_plant, is_on_map, most_trees, search_steps }
+import ./progress { Outcome }
+import ./sight { Spot, is_visible, shared_factor }
+import ./verdict { is_no_worse, judge, rank }
+
+pub fn is_offered(set: Challenge, outcome: Outcome, standing: Spot) -> Bool {
+  claim result
+    == (outcome is :solved | :shown
+      and (every tree in set.trees { is_visible(standing, tree) })
+      and set.trees.size < 12
+      and can_plant(set.start, set.trees))
+
+  outcome != :open
+    and set.is_solved_at(standing)
+    and set.trees.size < most_trees
+    and Planting.of(set.start, set.trees) is not none
+}
+
+pub data Harder { set: Challenge, added: Spot }
+
+// Each tree is planted and judged as she would have, so the result reloads and is shared like hers.
+pub fn add_tree(set: Challenge, standing: Spot, most_steps: u8 = search_steps) -> Harder? {
+  // Every tree stays where it was, and there's exactly one more.
+  claim if result is some(harder) {
+    harder.set.start == set.start
+      and harder.set.trees.size == set.trees.size + 1
+      and not set.trees.has(harder.added)
+      and every tree: Spot {
+        harder.set.trees.has(tree) == (set.trees.has(tree) or tree == harder.added)
+      }
+  }
+
+  // There's a trunk in the way of the new one, so her spot is no longer an answer.
+  claim if result is some(harder) {
+    (any trunk: Spot { sight.is_between(standing, trunk, harder.added) })
+      and not harder.set.is_solved_at(standing)
+  }
+
+  // It's the best of the trees that will do, and she's refused only if there are none.
+  claim if result is some(harder) {
+    will_do(set, standing, harder.added, most_steps) and every tree: Spot {
+      if will_do(set, standing, tree, most_steps) { is_no_worse(standing, harder.added, tree) }
+    }
+  }
+
+  claim (result is not none)
+    == (can_plant(set.start, set.trees)
+      and set.trees.size < 12
+      and any tree: Spot { will_do(set, standing, tree, most_steps) })
+
+  planted = try Planting.of(set.start, set.trees)
+  hidden = square(plot_middle(set.start), plot_reach)
+    .filter(tree => shared_factor(standing, tree) > 1 and not set.trees.has(tree))
+  for tree in hidden.sorted_by(tree => rank(standing, tree)) {
+    if with_tree(copy planted, tree, most_steps) is some(found) {
+      return Harder { set: found, added: tree }
+    }
+  }
+
+  none
+}
+
+fn with_tree(take planted: Planting, tree: Spot, most_steps: u8) -> Challenge? {
+  if planted.toggle(tree) is not none { return none }
+  judge(planted, most_steps: most_steps).challenge()
+}
+
+// A tree will do if it's white, hidden from her, within the limits, and leaves an answer in reach.
+spec fn will_do(set: Challenge, standing: Spot, tree: Spot, most_steps: u8) -> Bool {
+  not set.trees.has(tree)
+    and tree != standing
+    and not is_visible(standing, tree)
+    and -6 <= tree.east - set.start.east <= 6
+    and -2 <= tree.north - set.start.north <= 10
+    and tree != set.start
+    and any spot: Spot {
+      set.is_solved_at(spot)
+        and is_visible(spot, tree)
+        and (is_on_map(set.start, spot) or set.start.steps_to(spot) <= most_steps)
+    }
+}
