@@ -3,6 +3,7 @@
 import storage
 import widgets/toasts
 import ../rules/challenge { Challenge, Hint }
+import ../rules/harder { Harder }
 import ../rules/planner
 import ../rules/progress { Progress }
 import ../rules/sieve { HintCount, first_hints, most_hints, one_more_hint }
@@ -35,6 +36,21 @@ live hint_count: HintCount = if own.is_set {
 
 pub live hints: List<Hint> = first_hints(if @outcome == :open { @hint_count } else { 0 })
 pub live has_more_hints = @hint_count < most_hints
+
+pub live offers_one_more = visit.has_arrived and harder.is_offered(@current, @outcome, visit.spot)
+
+// What "One more tree" last made. It isn't saved, so after a reload the new tree is like the rest.
+var last_made: Harder? = none
+
+// The new tree's letter is news until she takes a hint, or the challenge is over.
+pub live new_letter: Text? = if @last_made is some(made)
+    and made.set == @current
+    and @outcome == :open
+    and @hints.is_empty() {
+  made.set.trees.find(made.added).map(at => Text(planner.letters[at]))
+} else {
+  none
+}
 
 pub fn take_hint() {
   if own.is_set { return own.take_hint() }
@@ -116,10 +132,28 @@ pub fn begin_own(set: Challenge) {
   claim save never called
 
   nursery.close()
+  switch_to_own(set, set.start)
+  face_the_plot()
+}
+
+pub fn add_one_more_tree() {
+  claim save never called
+
+  made = harder.add_tree(@current, visit.spot) else {
+    toasts.show("No tree will do: none that's hidden from here leaves an answer within reach.")
+    return
+  }
+
+  switch_to_own(made.set, visit.spot)
+  visit.face(made.added)
+  @last_made = made
+}
+
+fn switch_to_own(set: Challenge, spot: Spot) {
+  @last_made = none
   visit.note_where_she_leaves()
   own.set(set)
-  visit.walk_to(set.start)
-  face_the_plot()
+  visit.walk_to(spot)
 }
 
 pub fn go_back_to_numbered() {

@@ -2,6 +2,7 @@
 import storage
 import ../motion/gaze { Gaze }
 import ../motion/visitor { Visitor }
+import ../rules/avenue { Avenue }
 import ../rules/sight { Spot, gate }
 import ./own
 
@@ -34,6 +35,11 @@ pub live spot = @her.walk.to
 pub live has_arrived = @her.walk.has_arrived()
 
 pub fn look(change: fn(edit Gaze)) { @her.look(change) }
+
+pub fn face(tree: Spot) {
+  way = Avenue.toward(tree.east - @spot.east, tree.north - @spot.north)
+  look(gaze => gaze.face(way))
+}
 
 pub fn toggle_lean() { @her.toggle_lean() }
 

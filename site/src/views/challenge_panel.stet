@@ -23,6 +23,10 @@ pub view ChallengePanel() {
       <p id="task" aria-live="polite">
         match quest.outcome {
           :open if not quest.hints.is_empty() => "{hint_text()}"
+          :open
+            if quest.new_letter is some(
+              letter
+            ) => "The new tree is {letter}. Find a spot from which all {@trees.size} pink trees are visible."
           :open => "Find a spot from which all {@trees.size} pink trees are visible. Pick a spot on the map to walk there."
           :solved => <strong>
             "You found a spot where no trunk hides any of the {@trees.size} pink trees!"
@@ -47,8 +51,13 @@ pub view ChallengePanel() {
         >
           "Back to start"
         </button>
-      } else if not own.is_set {
-        <button class="small primary" on.click={quest.begin_next()}>"Next challenge"</button>
+      } else {
+        if quest.offers_one_more {
+          <button class="small" on.click={add_one_more_tree()}>"One more tree"</button>
+        }
+        if not own.is_set {
+          <button class="small primary" on.click={quest.begin_next()}>"Next challenge"</button>
+        }
       }
     </div>
     <div class="row">
@@ -73,6 +82,11 @@ pub view ChallengePanel() {
 fn hint_text() -> Text {
   factors = quest.hints.map(factor => "{factor}").join(" or ")
   "Skip the dark squares. From each, some pink tree's two offsets share a factor of {factors}."
+}
+
+fn add_one_more_tree() {
+  quest.add_one_more_tree()
+  Window.focus("map")
 }
 
 fn begin_planting() {

@@ -45,7 +45,8 @@ pub view Help(on.close) {
       </p>
       <p>
         <strong>"Your own challenge. "</strong>
-        "Under the map, you can plant pink trees of your own and send them to a friend. Some patterns can't be seen from anywhere."
+        "Under the map, you can plant pink trees of your own and send them to a friend. Some patterns can't be seen from anywhere. "
+        "When a challenge is over, stand on an answer and ask for one more tree to make it harder."
       </p>
       <details>
         <summary>"Keys"</summary>

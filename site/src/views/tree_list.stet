@@ -1,5 +1,4 @@
 // How each pink tree looks from a spot. Pressing one turns the visitor to face it.
-import ../rules/avenue { Avenue }
 import ../rules/planner
 import ../rules/sight { Spot }
 import ../state/visit
@@ -12,18 +11,13 @@ pub view TreeList(from: Spot, trees: [Spot]) {
   </ul>
 }
 
-fn face(tree: Spot) {
-  way = Avenue.toward(tree.east - visit.spot.east, tree.north - visit.spot.north)
-  visit.look(gaze => gaze.face(way))
-}
-
 view TreeRow(letter: Str, from: Spot, tree: Spot) {
   <li>
     <button
       class="plain"
       class.seen={sight.is_visible(from, tree)}
       disabled={tree == visit.spot}
-      on.click={face(tree)}
+      on.click={visit.face(tree)}
     >
       <b>{letter}</b>
       <span>
