@@ -139,6 +139,20 @@ test "at 390 by 800, the scene and the whole map are on the first screen, whatev
   expect shows_scene_and_map(tab)
 }
 
+test "at 390 by 800, the map's key explains the ring on one line, on the first screen" {
+  set_time_limit(120s)
+  tab = open_map()
+  tab.resize(390, 800)
+  tab.press("d")
+  rest()
+  tab.click("One more tree")
+  tab.hover(css("h1"))
+  expect shows_scene_and_map(tab) and text_of(tab, "#task").starts_with("The new tree is B.")
+  expect text_of(tab, "figcaption span") == "You | Visible | Hidden | Hides a pink tree | ↑ North"
+  key = tab.bounding_box(css("figcaption"))
+  expect key.height < 24.0 and key.y + key.height <= 800.0
+}
+
 test "at 390 by 800, the caption doesn't cover the nearest tree's sign, wherever it is in the view" {
   set_time_limit(120s)
   tab = open_orchard()

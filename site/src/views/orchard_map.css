@@ -1,6 +1,8 @@
-figure { width: min(100%, max(17rem, 100dvh - 28.5rem)); margin: 0 auto }
+/* The key may be wider than the map, so that it stays on one line on a phone. */
+figure { margin: 0 }
+figure > div { width: min(100%, max(17rem, 100dvh - 28.5rem)); margin: 0 auto }
 canvas { display: block; width: 100%; aspect-ratio: 1; border-radius: 0.7rem; cursor: pointer }
-figcaption { display: flex; justify-content: space-evenly; margin-top: 0.3rem; font-size: 0.75rem }
+figcaption { display: flex; flex-wrap: wrap; gap: 0 0.6rem; justify-content: center; margin-top: 0.3rem; font-size: 0.75rem }
 
 .key::before {
   display: inline-block;
@@ -15,9 +17,10 @@ figcaption { display: flex; justify-content: space-evenly; margin-top: 0.3rem; f
 .you::before { background: #ffd75e }
 .seen::before { background: var(--paper) }
 .unseen::before { background: #2c5540 }
+.ring::before { border: 0.15rem solid #c2356f; background: var(--paper) }
 .cursor { width: 10.5rem }
 .cursor::before { border-radius: 0 }
 
 @media (max-width: 52rem) and (orientation: portrait) {
-  figure { width: min(100%, max(17rem, 48dvh - 12.5rem)) }
+  figure > div { width: min(100%, max(17rem, 48dvh - 12.5rem)) }
 }

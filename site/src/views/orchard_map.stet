@@ -115,6 +115,7 @@ pub view OrchardMap() {
         <span class="key you">"You"</span>
         <span class="key seen">"Visible"</span>
         <span class="key unseen">"Hidden"</span>
+        <span class="key ring">"Hides a pink tree"</span>
       }
       <span>"↑ North"</span>
     </figcaption>
