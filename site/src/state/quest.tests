@@ -153,6 +153,15 @@ test "a double click adds one tree, and presses nothing that takes the button's 
   expect text_of(tab, "#task").starts_with("The new tree is B.")
 }
 
+test "in the narrowest panel, Next challenge stays where it was when one more tree is offered" {
+  tab = open_map()
+  tab.resize(900, 700)
+  tab.click("Show me")
+  before = tab.bounding_box("Next challenge")
+  rest()
+  expect tab.is_visible("One more tree") and tab.bounding_box("Next challenge") == before
+}
+
 test "two tabs on two answers get the same harder challenge, and count the first once" {
   (first, second) = (open_map(), open_map())
   first.press("d")
