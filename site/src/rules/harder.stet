@@ -1,5 +1,5 @@
 // "One more tree", which spoils the answer that the visitor stands on.
-import ./challenge { Challenge }
+import ./challenge { Challenge, sees_all }
 import ./planner { plot_middle, plot_reach, square }
 import ./planting { Planting, can_plant, is_on_map, most_trees, search_steps }
 import ./progress { Outcome }
@@ -19,6 +19,12 @@ pub fn is_offered(set: Challenge, outcome: Outcome, standing: Spot) -> Bool {
     and Planting.of(set.start, set.trees) is not none
 }
 
+// Only the orchard's edge keeps a numbered challenge from being made harder.
+pub proof fn numbered_trees_can_be_planted(number: Int, start: Spot) {
+  require max(start.east.abs(), start.north.abs()) <= sight.farthest - 100
+  claim if planner.numbered(number, start) returns set { can_plant(set.start, set.trees) }
+}
+
 pub data Harder { set: Challenge, added: Spot }
 
 // Each tree is planted and judged as she would have, so the result reloads and is shared like hers.
@@ -35,7 +41,8 @@ pub fn add_tree(set: Challenge, standing: Spot, most_steps: u8 = search_steps) -
 
   // There's a trunk in the way of the new one, so her spot is no longer an answer.
   claim if result is some(harder) {
-    (any trunk: Spot { sight.is_between(standing, trunk, harder.added) })
+    sight.blocker(standing, harder.added) is some(trunk)
+      and sight.is_between(standing, trunk, harder.added)
       and not harder.set.is_solved_at(standing)
   }
 
@@ -51,11 +58,23 @@ pub fn add_tree(set: Challenge, standing: Spot, most_steps: u8 = search_steps) -
       and set.trees.size < 12
       and any tree: Spot { will_do(set, standing, tree, most_steps) })
 
-  planted = try Planting.of(set.start, set.trees)
-  hidden = square(plot_middle(set.start), plot_reach)
-    .filter(tree => shared_factor(standing, tree) > 1 and not set.trees.has(tree))
-  for tree in hidden.sorted_by(tree => rank(standing, tree)) {
-    if with_tree(copy planted, tree, most_steps) is some(found) {
+  nearest_first = square(plot_middle(set.start), plot_reach).sorted_by(tree => rank(standing, tree))
+  for at, tree in nearest_first {
+    invariant every done in 0..at {
+      try_tree(set, standing, nearest_first[done], most_steps) is none
+    }
+
+    if try_tree(set, standing, tree, most_steps) is some(found) {
+      prove every other: Spot {
+        if will_do(set, standing, other, most_steps) { is_no_worse(standing, tree, other) }
+      } by {
+        if will_do(set, standing, other, most_steps) {
+          prove try_tree(set, standing, other, most_steps) is not none
+          prove nearest_first.has(other)
+          prove rank(standing, tree) <= rank(standing, other)
+        }
+      }
+
       return Harder { set: found, added: tree }
     }
   }
@@ -63,8 +82,24 @@ pub fn add_tree(set: Challenge, standing: Spot, most_steps: u8 = search_steps) -
   none
 }
 
-fn with_tree(take planted: Planting, tree: Spot, most_steps: u8) -> Challenge? {
+fn try_tree(set: Challenge, standing: Spot, tree: Spot, most_steps: u8) -> Challenge? {
+  claim (result is not none)
+    == (can_plant(set.start, set.trees)
+      and set.trees.size < 12
+      and will_do(set, standing, tree, most_steps))
+  claim if result is some(found) {
+    found.start == set.start and found.trees.size == set.trees.size + 1 and every other: Spot {
+      found.trees.has(other) == (set.trees.has(other) or other == tree)
+    }
+  }
+
+  if shared_factor(standing, tree) <= 1 or set.trees.has(tree) { return none }
+  var planted = try Planting.of(set.start, set.trees)
   if planted.toggle(tree) is not none { return none }
+  prove every spot: Spot {
+    sees_all(spot, planted.trees) == (set.is_solved_at(spot) and is_visible(spot, tree))
+  }
+
   judge(planted, most_steps: most_steps).challenge()
 }
 

@@ -32,6 +32,9 @@ pub fn numbered(number: Int, start: Spot) -> Challenge {
   claim every tree in result.trees { is_within(plot_reach, plot_middle(result.start), tree) }
   claim is_within(plot_reach, plot_middle(result.start), result.answer)
 
+  // As in a challenge of her own, no tree is on the start.
+  claim not result.trees.has(result.start)
+
   // At the very edge of the orchard there's no room for a plot.
   has_room = max(start.east.abs(), start.north.abs()) < sight.farthest - 2 * plot_reach
   from = if has_room { start } else { gate }
@@ -46,12 +49,14 @@ pub fn numbered(number: Int, start: Spot) -> Challenge {
 fn propose(number: Int, start: Spot, plot: [Spot], edit rng: random.Rng) -> List<Spot> {
   claim result.all_distinct(tree => tree) and result.size <= most_trees
   claim every tree in result { is_within(plot_reach, plot_middle(start), tree) }
+  claim not result.has(start)
 
   difficulty = number.clamp(1, 12)
   var free = square(plot_middle(start), plot_reach - 1).filter(tree => is_ahead(start, tree))
   var answers: List<Spot> = plot, trees = List<Spot>()
   for count in 0..min(2 + difficulty, most_trees) {
     invariant trees.size == count and trees.all_distinct(chosen => chosen)
+    invariant not trees.has(start) and not free.has(start)
     invariant every spot in free {
       not trees.has(spot) and is_within(plot_reach, plot_middle(start), spot)
     }

@@ -87,6 +87,7 @@ pub fn Planting.toggle(edit self, spot: Spot) -> Refusal? {
     if other != spot { @trees.has(other) == (old @trees).has(other) }
   }
 
+  claim if result is none and not was_pink { @trees.size == old @trees.size + 1 }
   claim @start == old @start
 
   if @trees.find(spot) is some(at) {

@@ -53,7 +53,9 @@ pub view ChallengePanel() {
         </button>
       } else {
         if quest.offers_one_more {
-          <button id="one-more" class="small" on.click={add_one_more_tree()}>"One more tree"</button>
+          <button id="one-more" class="small" on.click={add_one_more_tree()}>
+            "One more tree"
+          </button>
         }
         if not own.is_set {
           <button class="small primary" on.click={quest.begin_next()}>"Next challenge"</button>
