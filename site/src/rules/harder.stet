@@ -59,11 +59,7 @@ pub fn add_tree(set: Challenge, standing: Spot, most_steps: u8 = search_steps) -
       and any tree: Spot { will_do(set, standing, tree, most_steps) })
 
   nearest_first = square(plot_middle(set.start), plot_reach).sorted_by(tree => rank(standing, tree))
-  for at, tree in nearest_first {
-    invariant every done in 0..at {
-      try_tree(set, standing, nearest_first[done], most_steps) is none
-    }
-
+  for tree in nearest_first {
     if try_tree(set, standing, tree, most_steps) is some(found) {
       prove every other: Spot {
         if will_do(set, standing, other, most_steps) { is_no_worse(standing, tree, other) }
