@@ -10,7 +10,7 @@ and each is named by a fraction: 2/5 goes two rows across for every five along.
 - **Look behind** an avenue's first tree, to see the line of trees that it hides.
 - **Walk** by the map, with W, A, S and D, or with ↑ and ↓. Each **challenge** asks for a spot from
   which all the pink trees are visible. Hints sieve the map, by 2, 3, 5, 7 and then 11. At an answer,
-  you're turned past each pink tree.
+  you're turned past each pink tree. On the map, a pink ring marks a tree that hides a pink one.
 - **Plant your own** challenge, and send it to a friend as a link. Or ask for **one more tree** in a
   challenge that's over.
 - **Zoom along the golden ratio,** root two or pi, and watch their near misses slide by. The page says
@@ -107,6 +107,14 @@ map or within the steps that are searched. It's proved that the answer that's ke
 nearest on the map, or the nearest anywhere if the map has none, with ties going south and then west,
 and that verdict 5 gives its steps. The count in verdict 4 is only tested.
 
+**One more tree keeps every pink tree where it was, and adds exactly one, which is hidden from you.**
+That's proved, along with the start staying the same, a trunk standing between you and the new tree,
+and the result having an answer. It's proved to be the nearest tree that will do, with ties going south
+and then west, and that you're refused only if none will. It's also proved that it's offered exactly on
+an answer to a challenge that's over, whose trees are fewer than 12 and could have been planted from its
+start. A numbered challenge's always could, away from the edge. That the result is saved and read back
+with the same trees, and that the offer waits for you to arrive, are only tested.
+
 **Hints rule out just the spots that their factors spoil,** and so never an answer. That's proved for
 any list of factors. It's also proved that all five leave only answers on a challenge's plot. Beyond
 the plot, a factor of 13 or more can still spoil a light square.
@@ -114,9 +122,9 @@ the plot, a factor of 13 or more can still spoil a light square.
 **A solved challenge counts once, and one that you were shown doesn't count.** That's proved of each
 of the three steps: stopping on a spot, being shown an answer, and moving on.
 
-**Neither beginning to plant nor setting your own calls the function that saves your progress** through
-the numbered challenges. That's proved. That it saves nothing while you plant or play is checked on
-every call, and that going back solves nothing is only tested.
+**Beginning to plant, setting your own and adding one more tree never call the function that saves your
+progress** through the numbered challenges. That's proved. That it saves nothing while you plant or play
+is checked on every call, and that going back solves nothing is only tested.
 
 **Starting over waits for a yes.** It's proved that no handler calls the functions that clear the
 chart, the challenges and your spot until a dialog has been confirmed. That rests on Stet's
@@ -138,6 +146,9 @@ the right values, and shows their answers, is only tested.
   compared with a plain model of the verdicts, and read back from their links. No planting is known that
   gets verdict 6 (the farthest answer found is 36 steps away), so that's tested with a shorter search.
   The words for a browser that won't copy a link aren't tested, since the test browser always will.
+- **One more tree.** The ticket's cases are played through the page, and the tree that's added to
+  generated challenges is compared with a plain model. No challenge is known where no tree will do, so
+  the rule is tested with a shorter search, and the page's words for it were only checked by hand.
 - **The turn past the pink trees,** what ends it, and what flowers.
 - **The chart's sheets.** Each avenue that zooming can open is tried, and flowers once on its sheet,
   in the right place. Climbing reaches every flower of a generated chart.
@@ -148,7 +159,7 @@ the right values, and shows their answers, is only tested.
   planner.tests pins 15 patterns. If one changes, so does a visitor's challenge in progress.
 - **The three dives,** by the near misses that each one charts, and what it says of the last.
 - All other words and signs, and turning, zooming and walking, including what counts as a stop.
-- The layout, in windows from 320 pixels by 200, and the first screen at 390 by 800.
+- The layout, in windows from 320 pixels by 200, and the first screen at 390 by 800, with the map's key.
 - Saving, a full storage, a damaged chart, and use from two tabs, including one that missed the
   other's saves.
 
@@ -180,6 +191,7 @@ fails, you're back on the numbered one, where you left it.
 - A tree won't do for "One more tree" if it would leave no answer, since no challenge is set without
   one. The next nearest is tried. Nor will the tree whose place you've taken, which isn't hidden.
 - You don't stand on an answer until you've arrived, so "One more tree" isn't offered on the way there.
+- The new tree's letter is given above the map until you take a hint, finish the challenge or reload.
 
 The owner has settled these:
 
