@@ -70,71 +70,70 @@ These must always hold, as well as the three above:
 
 ## The rules, and what's proved
 
+The proofs are about the rules, and not about what's drawn or saved. That the page gives a rule the
+right spot and trees, shows its answer, and saves it, is only tested. Below, a challenge's *map* is the
+13 rows by 13 that it begins with, and an *answer* is a spot from which all its pink trees are visible.
+
 **From a planting spot, a tree is visible exactly when its row and column offsets share no factor
-above one.** That's proved of the function that the scene, the map and the challenges all ask. It's
-also proved that this agrees with geometry: no tree stands on the line to a visible tree, and every
-hidden tree has a visible one on the line in front of it. The list's verdict on a tree is proved to
-be "Visible" exactly when it is, and to give a hidden one's greatest shared factor.
+above one.** That's proved, and so is that it agrees with geometry: no tree stands in front of a visible
+one, and a visible one stands in front of each hidden one. It's proved that the list says "Visible" just
+when a tree is, and gives a hidden tree's greatest shared factor.
 
-**Avenues are named in lowest terms.** It's proved that every avenue and every fraction is in lowest
-terms, that a fraction's name reads back as that fraction, that reducing a direction doesn't change
-it, and that one line of trees never has two fractions.
+**Avenues are named in lowest terms.** That's proved, and so is that putting a direction in lowest terms
+doesn't change it, and that one line of trees never has two names.
 
-**Each avenue has just one place on the chart.** It's proved that each fork is its two neighbors'
-tops and bottoms added up, that exactly one climb from the trunk leads to each avenue, and that the
-search for that climb always finds it. 0/1 and 1/0 have no fork, and lie on the ground. Dropping the
-repeats from a saved list is proved to leave each of its avenues exactly once.
+**Each avenue has just one place on the chart.** It's proved that each fork adds up its two neighbors'
+tops and bottoms, that exactly one climb from the trunk leads to each avenue, and that this climb is
+always found. 0/1 and 1/0 lie on the ground instead. It's also proved that an avenue that's saved twice
+counts once. Which sheet of the chart shows an avenue, and where, is only tested.
 
-**A challenge is set only after a spot that solves it has been found.** It's proved that every
-challenge holds such a spot, and isn't solved where it starts. A numbered one has at least three
-different trees, with a letter for each, and they, its start and an answer lie in its plot. It begins
-at the spot that it's given, unless that's within 12 rows of the orchard's edge. It's also proved that
-listing a plot misses no spot, that the search finds an answer if the spots that it tries include one,
-and that any spot that sees every tree counts as an answer and no other does.
+**A challenge is set only after a spot that solves it has been found.** That's proved of every
+challenge, whether numbered, planted, linked or reloaded. It's also proved that the start is never an
+answer, and that any spot that sees every pink tree is one, and no other.
 
-That first proof covers your own challenges too, whether planted, linked or reloaded. It's also proved
-that a pick changes only its own spot, and is refused just when it's the start, off the map or a
-thirteenth tree, and that planted trees are in letter order. One that's read from a link or a save has
-at most 12 different trees, all on its map and none on its start.
+**A numbered challenge has three to eight different trees, and they and an answer are on its map.**
+That's proved, and so is that it starts where you stand, unless you're within 12 rows of the orchard's
+edge. That there's a challenge for every number isn't proved.
 
-**"No spot anywhere" is true whenever it's the verdict.** It's proved that no spot in the orchard then
-sees all the trees, and that no other verdict begins with those words. The four or nine trees to blame
-are among yours, and spoil every spot by the factor that's named. The first three verdicts are each
-proved to be given exactly when they're the first to apply, with 2 before 3.
+**Your own challenge has at most 12 different trees, all on its map and none on its start.** That's
+proved, even if it comes from a link or a save. It's also proved that a pick changes only its own spot,
+that it's refused just when it's the start, off the map or a thirteenth tree, and that the trees stay in
+letter order. That a link or a save gives back the same trees is only tested.
 
-**What you plant can be set exactly when it's a puzzle with an answer within reach,** which is on the
-map or within the steps that are searched. It's proved that the answer that's kept for "Show me" is the
-nearest on the map, or the nearest anywhere if the map has none, with ties going south and then west,
-and that verdict 5 gives its steps. The count in verdict 4 is only tested.
+**"No spot anywhere" is true whenever it's the verdict.** That's proved, and so is that the four or nine
+trees to blame are yours, and spoil every spot by their factor. It's proved that each of the first three
+verdicts is given just when it's the first to apply, with a factor of 2 before 3.
+
+**Three or more trees can be set exactly when the start isn't an answer, and there's one within 100
+steps.** That's proved. So is that "Show me" picks the nearest answer on the map, or the nearest anywhere
+if the map has none, with ties going south and then west, and that verdict 5 gives its steps. The count
+in verdict 4 is only tested.
 
 **One more tree keeps every pink tree where it was, and adds exactly one, which is hidden from you.**
-That's proved, along with the start staying the same, a trunk standing between you and the new tree,
-and the result having an answer. It's proved to be the nearest tree that will do, with ties going south
-and then west, and that you're refused only if none will. It's also proved that it's offered exactly on
-an answer to a challenge that's over, whose trees are fewer than 12 and could have been planted from its
-start. A numbered challenge's always could, away from the edge. That the result is saved and read back
-with the same trees, and that the offer waits for you to arrive, are only tested.
+That's proved, and so is that the start stays the same and there's still an answer. It's proved to be
+the nearest tree that will do, with ties going south and then west, and that you're refused only if none
+will. The rule above for when it's offered is proved too, but waiting for you to arrive is only tested.
 
-**Hints rule out just the spots that their factors spoil,** and so never an answer. That's proved for
-any list of factors. It's also proved that all five leave only answers on a challenge's plot. Beyond
-the plot, a factor of 13 or more can still spoil a light square.
+**Hints rule out just the spots that their factors spoil,** and so never an answer. That's proved, and
+so is that all five leave only answers on the challenge's map. If you walk beyond it, a factor of 13 or
+more can still spoil a light square.
 
-**A solved challenge counts once, and one that you were shown doesn't count.** That's proved of each
-of the three steps: stopping on a spot, being shown an answer, and moving on.
+**A numbered challenge that you solve counts once, and one that you were shown doesn't count.** That's
+proved of each step by itself: stopping on a spot, being shown an answer, and moving on. That it holds
+across reloads and tabs is only tested.
 
-**Beginning to plant, setting your own and adding one more tree never call the function that saves your
-progress** through the numbered challenges. That's proved. That it saves nothing while you plant or play
-is checked on every call, and that going back solves nothing is only tested.
+**Planting, playing your own, opening a link or adding a tree never changes your numbered challenge or
+your count solved.** Only a part of this is proved: beginning to plant, setting your own and adding a
+tree never call the function that saves a step of your progress. That function also checks, on every
+call, that you aren't planting or playing your own. That nothing changes your progress in another way,
+and that going back solves nothing, are only tested.
 
-**Starting over waits for a yes.** It's proved that no handler calls the functions that clear the
-chart, the challenges and your spot until a dialog has been confirmed. That rests on Stet's
-experimental model of a page. That it's the right dialog, and that no other code erases a save, is
-only tested.
+**"Start over" waits for a yes.** It's proved that it clears nothing until a dialog has been confirmed,
+which rests on Stet's experimental model of a page. That it's the right dialog, and that nothing else
+clears your chart or your progress, are only tested. Your own challenge has no such protection: going
+back, opening a link or setting another erases it without asking.
 
 ## What's only tested
-
-Apart from those last two, the proofs stop at the edge of rules/. That the page gives those functions
-the right values, and shows their answers, is only tested.
 
 - **The scene.** At each doubling of the zoom and in eight directions, the trees to paint and the open
   avenues are compared with plain models, so none is missing and none is extra. So are the trees
@@ -153,13 +152,13 @@ the right values, and shows their answers, is only tested.
 - **The chart's sheets.** Each avenue that zooming can open is tried, and flowers once on its sheet,
   in the right place. Climbing reaches every flower of a generated chart.
 - **The planner.** The first 300 challenges are all planned, and all differ. Numbers 8 to 13 have far
-  fewer answers than the first. There are at most eight trees, and a plot is 13 rows by 13. Nothing proves
-  that planning ends for every number.
+  fewer answers than the first.
 - **That a saved challenge keeps its trees.** They're planned again from its number, so
   planner.tests pins 15 patterns. If one changes, so does a visitor's challenge in progress.
 - **The three dives,** by the near misses that each one charts, and what it says of the last.
 - All other words and signs, and turning, zooming and walking, including what counts as a stop.
 - The layout, in windows from 320 pixels by 200, and the first screen at 390 by 800, with the map's key.
+  Those tests use a mouse. On a touch screen of that size, the key is cut off until you scroll.
 - Saving, a full storage, a damaged chart, and use from two tabs, including one that missed the
   other's saves.
 
