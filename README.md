@@ -187,10 +187,6 @@ fails, you're back on the numbered one, where you left it.
   isn't counted.
 - The chart, the challenges, their hints and your spot are kept in the browser. Help has a button to
   start over.
-- A tree won't do for "One more tree" if it would leave no answer, since no challenge is set without
-  one. The next nearest is tried. Nor will the tree whose place you've taken, which isn't hidden.
-- You don't stand on an answer until you've arrived, so "One more tree" isn't offered on the way there.
-- The new tree's letter is given above the map until you take a hint, finish the challenge or reload.
 
 The owner has settled these:
 
@@ -203,9 +199,20 @@ The owner has settled these:
   been set aren't saved. Canceling goes back to the challenge that you were on, even one of your own.
 - A challenge of your own starts at the gate if you're within 100 rows of the orchard's edge, so that
   every spot that's searched can be walked to. You're taken there once it's set.
-- Canceling or going back never solves the numbered challenge. If you left it on your way to an answer,
-  you have to step off that spot and back, or reload.
+- Going back never solves the numbered challenge. If you left it on your way to an answer, you have to
+  step off that spot and back, or reload.
+- A walk that's still under way when you cancel a planting counts when you arrive. If you arrived while
+  planting, you have to step off and back, or reload. That goes for your own challenge too.
 - A link's query is taken out of the address as soon as it's read, even if it can't be set.
+- Going back or opening a link drops your own challenge without asking.
+- A tree won't do for "One more tree" if it would leave no answer, since no challenge is set without
+  one. The next nearest is tried. Nor will the tree whose place you've taken, which isn't hidden.
+- You don't stand on an answer until you've arrived, so "One more tree" isn't offered on the way there.
+- The new tree's letter is given above the map until you take a hint, finish the challenge or reload.
+- "One more tree" doesn't prefer a tree that leaves an answer on the map.
+- Hints stop at 11, even beyond the map.
+- W, A, S and D go by the letter that's typed, and not by their place on the keyboard.
+- The caption may cover a sign on a phone on its side, or in a long line of pink trees.
 
 ## The code
 

@@ -1,6 +1,7 @@
 import test_tabs { BrowserTab, css, wait }
 import ../helpers {
-  is_marked, map_color, open_map, open_planting, orchard, plant, rest, text_of, x_of,
+  is_marked, map_color, open_map, open_planting, orchard, plant, reload_map, rest, set_own,
+  three_trees, text_of, x_of,
 }
 
 with test_tabs
@@ -104,4 +105,26 @@ test "an answer that she was walking to isn't counted once she has begun to plan
   tab.click("Cancel")
   rest()
   expect text_of(tab, "#in-sight") == "3 of 3 visible" and text_of(tab, "#solved") == "0 solved"
+}
+
+test "a walk that's still under way when she cancels counts, and one that has ended doesn't" {
+  set_time_limit(120s)
+  tab = open_map()
+  is_own = each(false, true)
+  if is_own { set_own(tab, three_trees) }
+  plant(tab, [if is_own { (5, -1) } else { (-6, -2) }])
+  tab.click("Plant your own")
+  has_arrived = each(false, true)
+  wait(if has_arrived { 5s } else { 500ms })
+  tab.click("Cancel")
+  rest()
+  expect text_of(tab, "#in-sight") == "3 of 3 visible"
+  if has_arrived {
+    expect tab.is_visible("Show me") and text_of(tab, "#solved") == "0 solved"
+    reload_map(tab)
+    rest()
+  }
+
+  expect text_of(tab, "#task").starts_with("You found a spot")
+  expect text_of(tab, "#solved") == (if is_own { "0 solved" } else { "1 solved" })
 }
