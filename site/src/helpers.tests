@@ -1,5 +1,5 @@
 import json
-import test_tabs { BrowserTab, TestColor, css, open_tab, wait }
+import test_tabs { BrowserTab, TestColor, css, open_blank_tab, open_tab, wait }
 
 pub const orchard = css("#orchard")
 
@@ -7,6 +7,22 @@ pub const orchard = css("#orchard")
 pub fn open_orchard() -> BrowserTab {
   tab = open_tab("/")
   tab.set_frame_rate(4)
+  tab
+}
+
+// Its answers are all beyond the map.
+pub const far_link = "/?trees=-6,-1,-5,10,-4,7,-4,9,6,-2,6,0"
+
+pub type Pointer = mouse | finger
+
+// Opens the map in a window that's used with this pointer alone.
+pub fn open_window(pointer: Pointer, width: Int, height: Int, address: Str = "/") -> BrowserTab {
+  tab = open_blank_tab()
+  if pointer == :finger { tab.add_touch_screen() }
+  tab.resize(width, height)
+  tab.visit(address)
+  tab.set_frame_rate(4)
+  if address == "/" { tab.click("Map and challenge") }
   tab
 }
 
@@ -69,11 +85,20 @@ pub fn map_green(tab: BrowserTab, east: Int, north: Int) -> Int {
   min(left.g, right.g)
 }
 
-fn press_map(tab: BrowserTab, east: Int, north: Int) {
+pub fn press_at(tab: BrowserTab, pointer: Pointer, target: Str, x: F64, y: F64) {
+  if pointer == :finger {
+    tab.finger_down(target, x, y)
+    tab.finger_up()
+  } else {
+    tab.point_at(target, x, y)
+    tab.pointer_down()
+    tab.pointer_up()
+  }
+}
+
+pub fn press_map(tab: BrowserTab, east: Int, north: Int, pointer: Pointer = :mouse) {
   (x, y) = map_point(tab, east, north)
-  tab.point_at(css("#map"), x, y)
-  tab.pointer_down()
-  tab.pointer_up()
+  press_at(tab, pointer, css("#map"), x, y)
 }
 
 pub fn pick_on_map(tab: BrowserTab, east: Int, north: Int) {

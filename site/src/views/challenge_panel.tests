@@ -1,6 +1,9 @@
 // The first challenge's trees are 3 west and 3 north, 4 east and 7 north, and 5 east and 7 north.
 import test_tabs { BrowserTab, css, wait }
-import ../helpers { map_color, map_green, open_map, pick_on_map, rest, text_of }
+import ../helpers {
+  far_link, map_color, map_green, open_map, open_window, pick_on_map, press_map, reload_map, rest,
+  text_of,
+}
 
 with test_tabs
 
@@ -251,4 +254,52 @@ test "she can still play when the browser won't save anything" {
   expect text_of(tab, "#solved") == "1 solved"
   tab.click("Next challenge")
   expect tab.is_visible("Challenge 2") and text_of(tab, "#solved") == "1 solved"
+}
+
+fn says_beyond(tab: BrowserTab) -> Bool {
+  text_of(tab, "#task").contains("The answers lie beyond the map")
+}
+
+test "on a phone, she's told that the answers lie beyond the map, and gets to one by taps" {
+  set_time_limit(120s)
+  tab = open_window(:finger, 390, 800, address: far_link)
+  expect says_beyond(tab) and text_of(tab, "#task").contains("arrow buttons")
+  for _ in 0..5 {
+    tab.tap("Hint")
+    expect says_beyond(tab) and text_of(tab, "#task").contains("arrow buttons")
+  }
+
+  press_map(tab, 6, 3, pointer: :finger)
+  tab.tap("Step east")
+  rest()
+  expect text_of(tab, "#position, #in-sight") == "7 east, 3 north | 6 of 6 visible"
+  expect text_of(tab, "#task").starts_with("You found a spot")
+}
+
+test "with only a mouse, she steps past each edge of the map" {
+  set_time_limit(120s)
+  tab = open_window(:mouse, 1280, 720, address: far_link)
+  (east, north, steps, position, is_answer) = each(
+    (-6, -1, "west", "7 west, 1 south", true),
+    (6, -2, "east south", "7 east, 3 south", true),
+    (1, 10, "north", "1 east, 11 north", true),
+    (0, -2, "south", "0 east, 3 south", false),
+  )
+  press_map(tab, east, north)
+  for way in steps.words() { tab.click("Step {way}") }
+  rest()
+  expect text_of(tab, "#position") == position
+  expect text_of(tab, "#task").starts_with("You found a spot") == is_answer
+}
+
+test "when one more tree leaves no answer on the map, she's told that as well as its letter" {
+  tab = open_map()
+  expect not tab.screen().contains("beyond")
+  tab.store(:local, "challenge", `{"number":7}`)
+  tab.click("Show me")
+  rest()
+  tab.click("One more tree")
+  expect text_of(tab, "#task").starts_with("The new tree is D.") and says_beyond(tab)
+  reload_map(tab)
+  expect says_beyond(tab) and not text_of(tab, "#task").contains("new tree")
 }
