@@ -1,4 +1,5 @@
 // The first challenge's trees are 3 west and 3 north, 4 east and 7 north, and 5 east and 7 north.
+import random
 import test_tabs { BrowserTab, css, wait }
 import ../helpers {
   far_link, map_color, map_green, open_map, open_window, pick_on_map, press_map, reload_map, rest,
@@ -302,4 +303,60 @@ test "when one more tree leaves no answer on the map, she's told that as well as
   expect text_of(tab, "#task").starts_with("The new tree is D.") and says_beyond(tab)
   reload_map(tab)
   expect says_beyond(tab) and not text_of(tab, "#task").contains("new tree")
+}
+
+// Whether the 13 rows by 13 around this middle have an answer.
+fn has_answer(pink: [(Int, Int)], east: Int, north: Int) -> Bool {
+  for x in east - 6..=east + 6 {
+    for y in north - 6..=north + 6 {
+      if pink.all(tree => (tree.0 - x).gcd(tree.1 - y) == 1) { return true }
+    }
+  }
+
+  false
+}
+
+// The first has no answer on its map. The others lose theirs if the map moves a little.
+const sparse_patterns = [
+  "-6,-1,-5,10,-4,7,-4,9,6,-2,6,0",
+  "-5,3,-2,-1,-1,9,0,5,1,-2,1,9,3,3,5,4,5,8",
+  "-4,-2,-4,3,-1,8,0,6,2,1,4,-2,4,2,6,-1,6,10",
+  "-6,0,-2,-1,-2,0,-2,1,-1,10,0,10,4,4,6,5",
+  "-6,3,-6,10,-5,6,-2,1,-1,-2,0,-1,3,-2,4,5,5,-2",
+]
+
+test "wherever she wanders, with any hints, she's never sent to search a map that has no answer" {
+  set_time_limit(3m)
+  seed = each(0..sparse_patterns.size)
+  numbers = sparse_patterns[seed].split(',').list().filter_map(number => number.to_int())
+  pink = numbers.chunks(2).map(pair => (pair[0], pair[1]))
+  tab = open_window(:mouse, 1280, 720, address: "/?trees={sparse_patterns[seed]}")
+
+  // No time passes, so she never stops on an answer.
+  var rng = random.new(seed), east = 0, north = 0, empty_maps = 0
+  var ways = [("w", 0, 1, 13), ("a", -1, 0, 9), ("s", 0, -1, 5), ("d", 1, 0, 9)]
+  rng.shuffle(edit ways)
+  for (key, across, along, steps) in ways {
+    for _ in 0..steps {
+      if rng.chance(0.15) and tab.is_enabled("Hint") { tab.click("Hint") }
+      words = text_of(tab, "#task")
+      shows_one = has_answer(pink, east - east.clamp(-6, 6), 4 + north - north.clamp(-2, 10))
+      began_with_one = has_answer(pink, 0, 4)
+      sends_her_to_it = words.contains("Pick a spot") or words.contains("Skip the dark squares")
+      expect sends_her_to_it == (shows_one and began_with_one)
+      expect says_beyond(tab) == not began_with_one
+      expect words.contains("Step past its edge") == not (shows_one or began_with_one)
+      expect words.contains("No answer is on this part of the map")
+        == (began_with_one and not shows_one)
+      if not shows_one { empty_maps += 1 }
+
+      tab.press(key)
+      (east, north) = (east + across, north + along)
+    }
+
+    tab.click("Back to start")
+    (east, north) = (0, 0)
+  }
+
+  expect empty_maps > 0
 }
