@@ -8,9 +8,9 @@ and each is named by a fraction: 2/5 goes two rows across for every five along.
 - **Stop at an avenue,** and it flowers on your chart, which is the Stern–Brocot tree. Pick a bud to
   turn to one that you haven't found.
 - **Look behind** an avenue's first tree, to see the line of trees that it hides.
-- **Walk** by the map, with W, A, S and D, or with ↑ and ↓. Each **challenge** asks for a spot from
-  which all the pink trees are visible. Hints sieve the map, by 2, 3, 5, 7 and then 11. At an answer,
-  you're turned past each pink tree. On the map, a pink ring marks a tree that hides a pink one.
+- **Walk** by the map or its arrow buttons, with W, A, S and D, or with ↑ and ↓. Each **challenge** asks
+  for a spot from which all the pink trees are visible. Hints sieve the map, by 2, 3, 5, 7 and then 11.
+  At an answer, you're turned past each pink tree. On the map, a pink ring marks a tree that hides a pink one.
 - **Plant your own** challenge, and send it to a friend as a link. Or ask for **one more tree** in a
   challenge that's over.
 - **Zoom along the golden ratio,** root two or pi, and watch their near misses slide by. The page says
@@ -22,6 +22,20 @@ It's written in Stet, whose pages are experimental. It has only been tried in Ch
     stet prove          # proves the claims
     stet test           # runs the tests, which need Node 22.15 and Chromium
     stet release        # writes the site to site/dist
+
+## The map
+
+A challenge's *map* is the 13 rows by 13 that it begins with, and an *answer* is a spot from which all
+its pink trees are visible. The four arrow buttons each take one step, even past the map's edge, and the
+map then follows you.
+
+If an open challenge has no answer on its map, the words above it say that the answers lie beyond it,
+with or without a hint or a new tree's letter. They tell you to step past its edge, until the part that
+you see has an answer. If its map has answers and you've left them all behind, they tell you to head back.
+
+These must always hold:
+
+- The page never tells you to look for an answer on a map that has none.
 
 ## A challenge of your own
 
@@ -71,8 +85,7 @@ These must always hold, as well as the three above:
 ## The rules, and what's proved
 
 The proofs are about the rules, and not about what's drawn or saved. That the page gives a rule the
-right spot and trees, shows its answer, and saves it, is only tested. Below, a challenge's *map* is the
-13 rows by 13 that it begins with, and an *answer* is a spot from which all its pink trees are visible.
+right spot and trees, shows its answer, and saves it, is only tested.
 
 **From a planting spot, a tree is visible exactly when its row and column offsets share no factor
 above one.** That's proved, and so is that it agrees with geometry: no tree stands in front of a visible
@@ -114,6 +127,9 @@ That's proved, and so is that the start stays the same and there's still an answ
 the nearest tree that will do, with ties going south and then west, and that you're refused only if none
 will. The rule above for when it's offered is proved too, but waiting for you to arrive is only tested.
 
+**The page knows whether a map has an answer,** both the challenge's own and the part that you see.
+That's proved. That it then says the right words is only tested.
+
 **Hints rule out just the spots that their factors spoil,** and so never an answer. That's proved, and
 so is that all five leave only answers on the challenge's map. If you walk beyond it, a factor of 13 or
 more can still spoil a light square.
@@ -140,7 +156,8 @@ back, opening a link or setting another erases it without asking.
   within 59 rows in the middle of a walk. In two views, the nearer trunks are read back from the
   canvas. Shapes and colors are only spot-checked.
 - **The map and the hints.** Its trees are read back on every side, and all 169 squares after each of
-  the hints 2, 3 and 5. In challenge 2, the light squares are counted after all five.
+  the hints 2, 3 and 5. In challenge 2, the light squares are counted after all five. The words above
+  it are compared with a plain search as you wander off each side, in five challenges with few answers.
 - **Your own challenge.** The ticket's cases are played through the page. Generated plantings are
   compared with a plain model of the verdicts, and read back from their links. No planting is known that
   gets verdict 6 (the farthest answer found is 36 steps away), so that's tested with a shorter search.

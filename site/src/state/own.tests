@@ -15,7 +15,7 @@ test "she's shown the nearest answer, and ends facing the last tree" {
   tab = open_map()
   set_own(tab, three_trees)
   expect state_of(tab) == "At the gate | Your challenge | 0 solved | 1 of 3 visible"
-  expect tab.count(css("#beyond")) == 0
+  expect not tab.screen().contains("beyond")
   tab.click("Show me")
   rest()
   expect text_of(tab, "#position") == "1 west, 1 south"
@@ -53,7 +53,7 @@ test "with no answer on the map, she's shown the nearest beyond it" {
   expect text_of(tab, "#verdict")
     == "None on the map. The nearest answer is 8 steps from the start."
   tab.click("Set it")
-  expect text_of(tab, "#beyond").starts_with("The answers lie beyond the map.")
+  expect text_of(tab, "#task").starts_with("The answers lie beyond the map.")
   tab.click("Show me")
   rest()
   expect state_of(tab) == "7 west, 1 south | Your challenge | 0 solved | 6 of 6 visible"

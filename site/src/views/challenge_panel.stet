@@ -1,5 +1,5 @@
 // The challenge: what it asks, the map, and how each blossoming tree looks from where she stands.
-import ../rules/planting
+import ../rules/advice
 import ../rules/sight
 import ../state/own
 import ../state/quest
@@ -10,6 +10,7 @@ import ./tree_list { TreeList }
 
 live trees = quest.current.trees
 live visible_count = @trees.count(tree => sight.is_visible(visit.spot, tree))
+live whereabouts = advice.where_answers_lie(quest.current, orchard_map.middle)
 
 pub view ChallengePanel() {
   <section class="stack" tabindex="-1">
@@ -22,12 +23,7 @@ pub view ChallengePanel() {
       </div>
       <p id="task" aria-live="polite">
         match quest.outcome {
-          :open if not quest.hints.is_empty() => "{hint_text()}"
-          :open
-            if quest.new_letter is some(
-              letter
-            ) => "The new tree is {letter}. Find a spot from which all {@trees.size} pink trees are visible."
-          :open => "Find a spot from which all {@trees.size} pink trees are visible. Pick a spot on the map to walk there."
+          :open => "{@whereabouts.in_words(@trees.size, quest.hints, quest.new_letter)}"
           :solved => <strong>
             "You found a spot where no trunk hides any of the {@trees.size} pink trees!"
           </strong>
@@ -71,19 +67,8 @@ pub view ChallengePanel() {
         </button>
       }
     </div>
-    if quest.outcome == :open
-        and not planting.is_on_map(quest.current.start, quest.current.answer) {
-      <p id="beyond" class="muted">
-        "The answers lie beyond the map. Walk past its edge with the keys, or down an avenue, and it follows you."
-      </p>
-    }
     <TreeList from={visit.spot} trees={@trees}/>
   </section>
-}
-
-fn hint_text() -> Text {
-  factors = quest.hints.map(factor => "{factor}").join(" or ")
-  "Skip the dark squares. From each, some pink tree's two offsets share a factor of {factors}."
 }
 
 fn add_one_more_tree() {

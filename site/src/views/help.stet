@@ -31,7 +31,7 @@ pub view Help(on.close) {
       <h2 tabindex="-1" autofocus>"How the orchard works"</h2>
       <p>
         "An almond tree grows on every spot of an endless square grid, apart from the spot where you stand. "
-        "Drag to turn, scroll or pinch to zoom, and walk by the map."
+        "Drag to turn, scroll or pinch to zoom, and walk by the map. Its arrow buttons step past its edge, and it follows you."
       </p>
       <p>
         <strong>"Hidden trees. "</strong>

@@ -4,6 +4,9 @@ figure > div { width: min(100%, max(17rem, 100dvh - 28.5rem)); margin: 0 auto }
 canvas { display: block; width: 100%; aspect-ratio: 1; border-radius: 0.7rem; cursor: pointer }
 figcaption { display: flex; flex-wrap: wrap; gap: 0 0.6rem; justify-content: center; margin-top: 0.3rem; font-size: 0.75rem }
 
+.map { position: relative; container-type: inline-size }
+.steps { display: flex; gap: 0.35rem; justify-content: center; margin-top: 0.4rem }
+
 .key::before {
   display: inline-block;
   width: 0.65rem;
@@ -23,4 +26,16 @@ figcaption { display: flex; flex-wrap: wrap; gap: 0 0.6rem; justify-content: cen
 
 @media (max-width: 52rem) and (orientation: portrait) {
   figure > div { width: min(100%, max(17rem, 48dvh - 12.5rem)) }
+}
+
+/* In these windows the map is 17rem wide and height is scarce, so the steps go beside it if they fit. */
+@media (max-height: 45.5rem), (max-width: 52rem) and (max-height: 61rem) and (orientation: portrait) {
+  @container (min-width: 21rem) {
+    .steps { margin: 0 }
+    .steps button { position: absolute; left: calc(50% + 8.7rem); width: 2.4rem; min-width: 0; height: 2.75rem }
+    .steps .north { top: 0 }
+    .steps :is(.west, .east) { top: 7.125rem }
+    .steps .south { top: 14.25rem }
+    .steps .west { left: calc(50% - 11.1rem) }
+  }
 }

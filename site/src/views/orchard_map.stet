@@ -1,5 +1,6 @@
 // The map, on which the visitor picks a spot to walk to.
 import browser
+import icons { Icon }
 import ../motion/camera { Camera }
 import ../paint/frame { Frame }
 import ../paint/plan { Plan }
@@ -13,7 +14,7 @@ import ./commands { Command }
 
 var size = Frame { width: 0.0, height: 0.0 }
 
-live middle = plan.middle_for(planner.plot_middle(quest.current.start), visit.spot)
+pub live middle = plan.middle_for(planner.plot_middle(quest.current.start), visit.spot)
 
 live ruled_out =
   planner.square(@middle, planner.plot_reach).filter(spot => quest.is_ruled_out(spot))
@@ -88,36 +89,59 @@ live label = if nursery.is_open {
 }
 
 pub view OrchardMap() {
-  <figure>
-    // A click is only a shortcut, since the arrows reach every spot too.
-    <div role="presentation" on.click={choose(event)}>
-      <canvas
-        id="map"
-        role="application"
-        tabindex="0"
-        aria-label={@label}
-        on.mount={await keep_painted(element)}
-        on.keydown={steer(event)}
-      ></canvas>
-    </div>
-    <figcaption>
-      if nursery.draft is some(planted) {
-        color = if planted.trees.has(nursery.cursor) { "pink" } else { "white" }
-        <span class="key you">"Start"</span>
-        <span id="cursor" class="key cursor" role="status">
-          if nursery.cursor == planted.start {
-            "On the start"
-          } else {
-            "{planted.start.directions_to(nursery.cursor)}: {color}"
-          }
-        </span>
-      } else {
-        <span class="key you">"You"</span>
-        <span class="key seen">"Visible"</span>
-        <span class="key unseen">"Hidden"</span>
-        <span class="key ring">"Hides a pink tree"</span>
-      }
-      <span>"↑ North"</span>
-    </figcaption>
-  </figure>
+  <div class="map">
+    <figure>
+      // A click is only a shortcut, since the arrows reach every spot too.
+      <div role="presentation" on.click={choose(event)}>
+        <canvas
+          id="map"
+          role="application"
+          tabindex="0"
+          aria-label={@label}
+          on.mount={await keep_painted(element)}
+          on.keydown={steer(event)}
+        ></canvas>
+      </div>
+      <figcaption>
+        if nursery.draft is some(planted) {
+          color = if planted.trees.has(nursery.cursor) { "pink" } else { "white" }
+          <span class="key you">"Start"</span>
+          <span id="cursor" class="key cursor" role="status">
+            if nursery.cursor == planted.start {
+              "On the start"
+            } else {
+              "{planted.start.directions_to(nursery.cursor)}: {color}"
+            }
+          </span>
+        } else {
+          <span class="key you">"You"</span>
+          <span class="key seen">"Visible"</span>
+          <span class="key unseen">"Hidden"</span>
+          <span class="key ring">"Hides a pink tree"</span>
+        }
+        <span>"↑ North"</span>
+      </figcaption>
+    </figure>
+    if not nursery.is_open { <Steps/> }
+  </div>
+}
+
+// A pick can't reach past the map's edge, and these can.
+view Steps() {
+  <div class="steps" role="group" aria-label="Walking">
+    <Step command={:west}><Icon name={icons.arrow_left}/></Step>
+    <Step command={:north}><Icon name={icons.arrow_up}/></Step>
+    <Step command={:south}><Icon name={icons.arrow_down}/></Step>
+    <Step command={:east}><Icon name={icons.arrow_right}/></Step>
+  </div>
+}
+
+view Step(command: Command, children: view()) {
+  <button
+    class="small icon {command.name}"
+    aria-label={command.label}
+    on.click={commands.run(command)}
+  >
+    children()
+  </button>
 }
