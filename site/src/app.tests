@@ -1,5 +1,7 @@
 import test_tabs { BrowserTab, css, wait }
-import ./helpers { drag_round, open_map, open_orchard, orchard, plant, rest, text_of, x_of }
+import ./helpers {
+  drag_round, far_link, open_map, open_orchard, open_window, orchard, plant, rest, text_of, x_of,
+}
 
 with test_tabs
 
@@ -151,6 +153,18 @@ test "at 390 by 800, the map's key explains the ring on one line, on the first s
   expect text_of(tab, "figcaption span") == "You | Visible | Hidden | Hides a pink tree | ↑ North"
   key = tab.bounding_box(css("figcaption"))
   expect key.height < 24.0 and key.y + key.height <= 800.0
+}
+
+test "on a touch screen of 390 by 800, the words, the map and its key are on the first screen" {
+  set_time_limit(120s)
+  tab = open_window(:finger, 390, 800, address: far_link)
+  for hints in 0..=5 {
+    if hints > 0 { tab.tap("Hint") }
+    tab.scroll_by(css("aside"), 0.0, -2000.0)
+    key = tab.bounding_box(css("figcaption"))
+    expect key.y + key.height <= 800.0
+    expect shows_scene_and_map(tab) and tab.bounding_box(css("#map")).width >= 272.0
+  }
 }
 
 test "at 390 by 800, the caption doesn't cover the nearest tree's sign, wherever it is in the view" {
