@@ -1,0 +1,79 @@
+import test_tabs { BoundingBox, BrowserTab, css, wait }
+import ../helpers { Pointer, open_window, plant, text_of }
+
+with test_tabs
+
+// Where things are, with the panel's title as the top.
+data Layout { said: Text, words: BoundingBox, map: BoundingBox, legend: BoundingBox }
+
+fn layout_of(tab: BrowserTab) -> Layout {
+  boxes = tab.bounding_boxes(css("aside > header, #task, #verdict, #map, figcaption"))
+  [_, words, map, legend] =
+    boxes.map(box => BoundingBox { ..box, y: box.y - boxes[0].y }) else panic("the map is open")
+  Layout { said: text_of(tab, "#task, #verdict"), words, map, legend }
+}
+
+const sayings: List<Text> = [
+  "Pick a spot", "Skip the dark", "You found", "is B. Find", "The next is yours",
+  "is D. The answers", "has one. All", "has one. Dark", "buttons. Dark", "start. All",
+  "start. Dark", "Too few", "already sees", "answers on the map", "No spot anywhere",
+  "None on the map",
+]
+
+// Plays until the panel has said each kind of thing that it can, at its longest.
+fn every_layout(tab: BrowserTab) -> List<Layout> {
+  tab.set_reduced_motion(true)
+  var seen: List<Layout> = [layout_of(tab)]
+
+  // Challenge 1 is hinted, solved and made harder, and challenge 7 loses its answers on the map.
+  play(tab, edit seen, ["Hint x5", "d", "wait", "One more tree", "Show me", "Back to challenge 1"])
+  tab.store(:local, "challenge", `{"number":7,"solved_before":6}`)
+  play(tab, edit seen, ["Show me", "wait", "One more tree", "d x12", "Plant your own"])
+
+  // These get the verdicts 2, 4, 3 and then 5.
+  for trees in [
+    [(0, 1), (1, 1), (1, 2)],
+    [(0, 1), (0, 2)],
+    [(0, 1)],
+    [(0, 1), (0, 2), (1, 1), (1, 2), (-6, -1), (-5, 10), (-4, 7), (-4, 9), (6, -2), (6, 0)],
+  ] {
+    plant(tab, trees)
+    seen.push(layout_of(tab))
+  }
+
+  // She takes the map to an answer, and then takes another away from its answers.
+  play(tab, edit seen, ["Set it", "Hint x5", "d x7"])
+  tab.visit("/?trees=-5,3,-2,-1,-1,9,0,5,1,-2,1,9,3,3,5,4,5,8")
+  play(tab, edit seen, ["s x3", "Hint x5"])
+
+  expect sayings.filter(words => not seen.any(layout => layout.said.contains(words))) == []
+  seen
+}
+
+// Each step is a button, a letter's key or a wait, and may say how many times.
+fn play(tab: BrowserTab, edit seen: List<Layout>, steps: [Str]) {
+  for step in steps {
+    (control, times) = step.cut_text(" x")
+    for _ in 0..(times?.to_int() else 1) {
+      if control == "wait" {
+        wait(1s)
+      } else if control.size == 1 {
+        tab.press(control)
+      } else {
+        tab.click(control)
+      }
+    }
+
+    seen.push(layout_of(tab))
+  }
+}
+
+test "at 390 by 800, whatever the panel says, its words, map and key are all on the first screen" {
+  set_time_limit(3m)
+  tab = open_window(each(Pointer.finger, Pointer.mouse), 390, 800)
+  top = tab.bounding_box(css("aside > header")).y
+  for layout in every_layout(tab) {
+    expect layout.words.y + layout.words.height <= layout.map.y and layout.map.width >= 272.0
+    expect top + layout.legend.y + layout.legend.height <= 800.0
+  }
+}
