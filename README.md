@@ -174,8 +174,8 @@ back, opening a link or setting another erases it without asking.
   planner.tests pins 15 patterns. If one changes, so does a visitor's challenge in progress.
 - **The three dives,** by the near misses that each one charts, and what it says of the last.
 - All other words and signs, and turning, zooming and walking, including what counts as a stop.
-- The layout, in windows from 320 pixels by 200, and the first screen at 390 by 800, with the map's key.
-  Those tests use a mouse. On a touch screen of that size, the key is cut off until you scroll.
+- The layout, in windows from 320 pixels by 200. At 390 by 800, by touch and by mouse, the map, its key
+  and each kind of words above it are on the first screen.
 - Saving, a full storage, a damaged chart, and use from two tabs, including one that missed the
   other's saves.
 

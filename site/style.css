@@ -32,15 +32,18 @@ button[aria-pressed="true"] { background: var(--bark); color: white }
 
 /* On a phone, the orchard stays at the top while the panel scrolls under it. */
 @media (max-width: 52rem) and (orientation: portrait) {
-  /* The panel needs 29.5rem to show the whole map, and gets it if that leaves the orchard 20rem. */
+  /* The panel needs 30.5rem to show the map with its words and key, and gets it if that leaves the orchard 19.5rem. */
   main {
-    --stage-height: clamp(min(52dvh, 20rem), 100dvh - 29.5rem, 52dvh);
+    --stage-height: clamp(min(52dvh, 19.5rem), 100dvh - 30.5rem, 52dvh);
     grid-template: var(--stage-height) calc(100dvh - var(--stage-height)) / minmax(0, 1fr);
   }
 
-  aside { padding: 0.25rem max(0.75rem, (100vw - 30rem) / 2) 1rem; --gap: 0.25rem }
+  aside { padding: 0 max(0.75rem, (100vw - 30rem) / 2) 1rem; --gap: 0.25rem }
   aside section { --gap: 0.5rem }
+  aside section:has(#map) { --gap: 0.25rem }
+  aside header { margin-bottom: -0.5rem }
   h1 { font-size: 1.25rem }
+  #task, #verdict { margin-top: 0; font-size: min(1em, 0.9375rem); line-height: 1.25 }
 
   /* Any lower, a toast would hide the pink trees as she's turned past them. */
   .toasts { --toasts-inset: 0.1rem auto auto 0.75rem }
