@@ -1,5 +1,5 @@
 import test_tabs { BoundingBox, BrowserTab, css, wait }
-import ../helpers { Pointer, open_window, plant, text_of }
+import ../helpers { Pointer, open_window, plant, press_at, press_map, rest, text_of }
 
 with test_tabs
 
@@ -76,4 +76,33 @@ test "at 390 by 800, whatever the panel says, its words, map and key are all on 
     expect layout.words.y + layout.words.height <= layout.map.y and layout.map.width >= 272.0
     expect top + layout.legend.y + layout.legend.height <= 800.0
   }
+}
+
+test "picking the same point of the screen again turns the fourth tree white" {
+  set_time_limit(120s)
+  (pointer, width, height) =
+    each((Pointer.finger, 844, 390), (Pointer.finger, 915, 412), (Pointer.mouse, 900, 700))
+  tab = open_window(pointer, width, height)
+  tab.click("Plant your own")
+  if pointer == :finger { tab.scroll_by(css("aside"), 0.0, 120.0) }
+  for (east, north) in [(0, 2), (1, 2), (0, 3)] { press_map(tab, east, north, pointer: pointer) }
+
+  map = tab.bounding_box(css("#map"))
+  (x, y) = (map.x + 7.5 * map.width / 13.0, map.y + 7.5 * map.height / 13.0)
+  for verdict in ["No spot anywhere", "18 answers on the map."] {
+    press_at(tab, pointer, css("main"), x, y)
+    wait(1s)
+    expect text_of(tab, "#verdict").starts_with(verdict) and tab.bounding_box(css("#map")) == map
+  }
+
+  expect tab.count(css("li")) == 3
+}
+
+test "on a phone on its side, the map stays put when a walk solves the challenge" {
+  tab = open_window(:finger, 844, 390)
+  tab.scroll_by(css("aside"), 0.0, 130.0)
+  map = tab.bounding_box(css("#map"))
+  press_map(tab, 1, 0, pointer: :finger)
+  rest()
+  expect text_of(tab, "#solved") == "1 solved" and tab.bounding_box(css("#map")) == map
 }
