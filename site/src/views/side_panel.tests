@@ -106,3 +106,38 @@ test "on a phone on its side, the map stays put when a walk solves the challenge
   rest()
   expect text_of(tab, "#solved") == "1 solved" and tab.bounding_box(css("#map")) == map
 }
+
+test "in any window, the map stays put whatever the panel says, and no words are cut off" {
+  set_time_limit(5m)
+  (pointer, width, height) = each(
+    (Pointer.finger, 320, 568),
+    (Pointer.finger, 390, 800),
+    (Pointer.finger, 568, 320),
+    (Pointer.finger, 844, 390),
+    (Pointer.mouse, 900, 700),
+    (Pointer.mouse, 1280, 720),
+  )
+  layouts = every_layout(open_window(pointer, width, height))
+  for layout in layouts {
+    expect layout.map == layouts[0].map and layout.words.y + layout.words.height <= layout.map.y
+  }
+}
+
+test "scrolled to the panel's end, the map stays put as what's under it gets shorter" {
+  set_time_limit(3m)
+  (width, height) = each((390, 800), (568, 320), (844, 390), (900, 560))
+  tab = open_window(:finger, width, height)
+  tab.click("Plant your own")
+  plant(tab, [(1, -2), (1, -1), (2, -2), (2, -1)])
+  tab.scroll_by(css("aside"), 0.0, 2000.0)
+  map = tab.bounding_box(css("#map"))
+
+  // The keys turn each tree white, since a step that points at the map may scroll to it.
+  for key in ["s", "a", "w", "d"] {
+    tab.press("enter")
+    tab.press(key)
+    expect tab.bounding_box(css("#map")) == map
+  }
+
+  expect tab.count(css("li")) == 0
+}
