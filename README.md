@@ -33,6 +33,9 @@ If an open challenge has no answer on its map, the words above it say that the a
 with or without a hint or a new tree's letter. They tell you to step past its edge, until the part that
 you see has an answer. If its map has answers and you've left them all behind, they tell you to head back.
 
+The map keeps its place on the screen when the words around it change. Those above it always get the room
+that the longest would take, and the panel under it doesn't get shorter while it's open.
+
 These must always hold:
 
 - The page never tells you to look for an answer on a map that has none.
@@ -175,7 +178,8 @@ back, opening a link or setting another erases it without asking.
 - **The three dives,** by the near misses that each one charts, and what it says of the last.
 - All other words and signs, and turning, zooming and walking, including what counts as a stop.
 - The layout, in windows from 320 pixels by 200. At 390 by 800, by touch and by mouse, the map, its key
-  and each kind of words above it are on the first screen.
+  and each kind of words above it are on the first screen. The map stays put through all of those words
+  in six windows, and in four when the panel is scrolled to its end.
 - Saving, a full storage, a damaged chart, and use from two tabs, including one that missed the
   other's saves.
 

@@ -14,6 +14,8 @@ main { display: grid; grid-template: 100dvh / minmax(0, 1fr) clamp(20rem, 32vw, 
 .stage { position: relative; container-type: size }
 aside { padding: 1rem 1.25rem; overflow-y: auto; background: var(--paper); --gap: 0.75rem }
 aside > * { flex: none }
+/* A scroll bar that came and went would move the map. */
+aside:has(#map) { overflow-y: scroll }
 aside header { display: flex; align-items: center; justify-content: space-between }
 :is(section, h2)[tabindex="-1"] { outline: none }
 h1 { margin: 0; color: var(--bark); font-size: clamp(1.15rem, 1.85vw, 1.6rem) }
@@ -43,7 +45,6 @@ button[aria-pressed="true"] { background: var(--bark); color: white }
   aside section:has(#map) { --gap: 0.25rem }
   aside header { margin-bottom: -0.5rem }
   h1 { font-size: 1.25rem }
-  #task, #verdict { margin-top: 0; font-size: min(1em, 0.9375rem); line-height: 1.25 }
 
   /* Any lower, a toast would hide the pink trees as she's turned past them. */
   .toasts { --toasts-inset: 0.1rem auto auto 0.75rem }

@@ -6,6 +6,7 @@ import ../state/quest
 import ../state/visit
 import ./orchard_map { OrchardMap }
 import ./sharing { CopyLink }
+import ./steady { AboveMap }
 import ./tree_list { TreeList }
 
 live trees = quest.current.trees
@@ -14,13 +15,13 @@ live whereabouts = advice.where_answers_lie(quest.current, orchard_map.middle)
 
 pub view ChallengePanel() {
   <section class="stack" tabindex="-1">
-    <hgroup>
-      <div class="row">
+    <AboveMap>
+      view heading() {
         <h2>
           if own.is_set { "Your challenge" } else { "Challenge {quest.number}" }
         </h2>
         <span id="solved" class="badge end">"{quest.solved_count} solved"</span>
-      </div>
+      }
       <p id="task" aria-live="polite">
         match quest.outcome {
           :open => "{@whereabouts.in_words(@trees.size, quest.hints, quest.new_letter)}"
@@ -31,7 +32,7 @@ pub view ChallengePanel() {
           :shown => "You were shown a spot for this one. The next is yours to find."
         }
       </p>
-    </hgroup>
+    </AboveMap>
     <OrchardMap/>
     <div class="row">
       <strong id="in-sight" role="status">"{@visible_count} of {@trees.size} visible"</strong>

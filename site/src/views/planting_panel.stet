@@ -6,23 +6,24 @@ import ../state/nursery
 import ../state/quest
 import ../state/visit
 import ./orchard_map { OrchardMap }
+import ./steady { AboveMap }
 import ./tree_list { TreeList }
 
 pub view PlantingPanel(planted: Planting, judged: Verdict) {
   <section class="stack" tabindex="-1">
-    <hgroup>
-      <div class="row">
+    <AboveMap>
+      view heading() {
         <h2>"Plant your own"</h2>
         <button class="small end" on.click={cancel()}>"Cancel"</button>
         <button class="small primary" disabled={judged.challenge() is none} on.click={set_it()}>
           "Set it"
         </button>
-      </div>
+      }
       <p id="verdict" role="status">
         {judged.in_words()}
         if judged is :too_few { " Pick spots to turn them pink." }
       </p>
-    </hgroup>
+    </AboveMap>
     <OrchardMap/>
     if judged is :impossible(factor, _) {
       <p id="why">"{marked_letters(planted)} are marked in gold. {explanation(factor)}"</p>

@@ -7,6 +7,7 @@ import ./chart_panel { ChartPanel }
 import ./help { Help }
 import ./planting_panel { PlantingPanel }
 import ./sharing
+import ./steady { NeverShorter }
 
 table Tab   | label: Str {
   chart     | "Your avenues"
@@ -41,11 +42,13 @@ pub view SidePanel() {
     <tabs.Panel id="panel">
       match @selected {
         :chart => <ChartPanel/>
-        :challenge => if nursery.draft is some(planted) and nursery.judged is some(judged) {
-          <PlantingPanel planted={planted} judged={judged}/>
-        } else {
-          <ChallengePanel/>
-        }
+        :challenge => <NeverShorter>
+          if nursery.draft is some(planted) and nursery.judged is some(judged) {
+            <PlantingPanel planted={planted} judged={judged}/>
+          } else {
+            <ChallengePanel/>
+          }
+        </NeverShorter>
       }
     </tabs.Panel>
   </aside>

@@ -50,13 +50,14 @@ fn every_layout(tab: BrowserTab) -> List<Layout> {
   seen
 }
 
-// Each step is a button, a letter's key or a wait, and may say how many times.
+// Each step is a button, a letter's key or a wait that outlasts a toast, and may say how many
+// times.
 fn play(tab: BrowserTab, edit seen: List<Layout>, steps: [Str]) {
   for step in steps {
     (control, times) = step.cut_text(" x")
     for _ in 0..(times?.to_int() else 1) {
       if control == "wait" {
-        wait(1s)
+        wait(10s)
       } else if control.size == 1 {
         tab.press(control)
       } else {
@@ -102,7 +103,13 @@ test "on a phone on its side, the map stays put when a walk solves the challenge
   tab = open_window(:finger, 844, 390)
   tab.scroll_by(css("aside"), 0.0, 130.0)
   map = tab.bounding_box(css("#map"))
-  press_map(tab, 1, 0, pointer: :finger)
+  press_at(
+    tab,
+    :finger,
+    css("main"),
+    map.x + 7.5 * map.width / 13.0,
+    map.y + 10.5 * map.height / 13.0,
+  )
   rest()
   expect text_of(tab, "#solved") == "1 solved" and tab.bounding_box(css("#map")) == map
 }
