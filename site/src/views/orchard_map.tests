@@ -1,5 +1,7 @@
-import test_tabs { BrowserTab, css }
-import ../helpers { map_color, open_map, pick_on_map, rest, text_of }
+import test_tabs { BrowserTab, css, wait }
+import ../helpers {
+  Pointer, far_link, map_color, open_map, open_window, pick_on_map, press_map, rest, text_of,
+}
 
 with test_tabs
 
@@ -82,4 +84,23 @@ test "on the map, the arrows step by the compass and don't turn her" {
 
   rest()
   expect text_of(tab, "#position") == "2 east, 1 south" and text_of(tab, "#bearing") == "7°"
+}
+
+test "beyond the map, a double click or tap walks her to the spot that she first pointed at" {
+  set_time_limit(120s)
+  pointer = each(Pointer.mouse, Pointer.finger)
+  tab = open_window(pointer, 1280, 720, address: far_link)
+  pick_on_map(tab, 6, 4)
+  for _ in 0..3 { tab.press("d") }
+  rest()
+
+  // The map has followed her 3 east, so (7, 3) is where (4, 3) was.
+  for _ in 0..2 {
+    press_map(tab, 4, 3, pointer: pointer)
+    wait(150ms)
+  }
+
+  rest()
+  expect text_of(tab, "#position") == "7 east, 3 north"
+  expect text_of(tab, "#task").starts_with("You found a spot")
 }
