@@ -1,6 +1,8 @@
+import random
 import test_tabs { BrowserTab, css, wait }
 import ../helpers {
-  Pointer, far_link, map_color, open_map, open_window, pick_on_map, press_map, rest, text_of,
+  Pointer, close_first_challenge, far_link, map_color, open_map, open_window, pick_on_map, press_at,
+  press_map, rest, text_of,
 }
 
 with test_tabs
@@ -103,4 +105,44 @@ test "beyond the map, a double click or tap walks her to the spot that she first
   rest()
   expect text_of(tab, "#position") == "7 east, 3 north"
   expect text_of(tab, "#task").starts_with("You found a spot")
+}
+
+test "anywhere, a burst of presses walks her to the square that was under the first" {
+  set_time_limit(3m)
+  (pointer, seed) = each((Pointer.mouse, 1), (Pointer.finger, 2))
+  tab = open_window(pointer, 1280, 720)
+  close_first_challenge(tab)
+  tab.set_reduced_motion(true)
+  row = tab.bounding_box(css("#map")).width / 13.0
+  var rng = random.new(seed), east = 0, north = 0
+
+  for (key, across, along) in [("d", 1, 0), ("w", 0, 1), ("a", -1, 0), ("s", 0, -1)] {
+    for _ in 0..18 { tab.press(key) }
+    (east, north) = (east + 18 * across, north + 18 * along)
+
+    // Two bursts at one point are two picks after a pause. At two squares, they needn't wait.
+    var column = 2 + rng.below(8), line = 1 + rng.below(11)
+    for (pause, columns_on) in [(0ms, 0), (700ms, 0), (300ms, 2), (300ms, -1)] {
+      wait(pause)
+      column += columns_on
+      east = east - east.clamp(-6, 6) + column - 6
+      north = north - north.clamp(-2, 10) + 10 - line
+
+      // She aims near a square's top, and a later press may slip into the next one.
+      (x, y) = ((F64(column) + 0.5) * row, (F64(line) + 0.2) * row)
+      press_at(tab, pointer, css("#map"), x, y)
+      for _ in 0..rng.below(3) {
+        wait(Duration.from_ms(50 + rng.below(400)))
+        press_at(tab, pointer, css("#map"), x, y - 0.4 * row * rng.float())
+      }
+
+      expect text_of(tab, "#position") == position_of(east, north)
+    }
+  }
+}
+
+fn position_of(east: Int, north: Int) -> Text {
+  if (east, north) == (0, 0) { return "At the gate" }
+  "{east.abs()} {if east < 0 { "west" } else { "east" }}, "
+    + "{north.abs()} {if north < 0 { "south" } else { "north" }}"
 }
