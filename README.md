@@ -36,8 +36,12 @@ you see has an answer. If its map has answers and you've left them all behind, t
 The map keeps its place on the screen when the words around it change. Those above it always get the room
 that the longest would take, and the panel under it doesn't get shorter while it's open.
 
+A double click or tap walks you to the spot under its first press, though the map may have followed you
+since. That's a press within half a second and 16 pixels of the last. While you plant, each press counts.
+
 These must always hold:
 
+- A pick acts on the spot that you saw under your finger or pointer.
 - The page never tells you to look for an answer on a map that has none.
 
 ## A challenge of your own
@@ -161,6 +165,7 @@ back, opening a link or setting another erases it without asking.
 - **The map and the hints.** Its trees are read back on every side, and all 169 squares after each of
   the hints 2, 3 and 5. In challenge 2, the light squares are counted after all five. The words above
   it are compared with a plain search as you wander off each side, in five challenges with few answers.
+  Single, double and triple presses, by touch and by mouse, are compared with a plain model on each side.
 - **Your own challenge.** The ticket's cases are played through the page. Generated plantings are
   compared with a plain model of the verdicts, and read back from their links. No planting is known that
   gets verdict 6 (the farthest answer found is 36 steps away), so that's tested with a shorter search.

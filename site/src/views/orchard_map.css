@@ -1,7 +1,7 @@
 /* The key may be wider than the map, so that it stays on one line on a phone. */
 figure { margin: 0 }
 figure > div { width: min(100%, max(17rem, 100dvh - 28.5rem)); margin: 0 auto }
-canvas { display: block; width: 100%; aspect-ratio: 1; border-radius: 0.7rem; cursor: pointer }
+canvas { display: block; width: 100%; aspect-ratio: 1; border-radius: 0.7rem; cursor: pointer; touch-action: manipulation }
 figcaption { display: flex; flex-wrap: wrap; gap: 0 0.6rem; justify-content: center; margin-top: 0.3rem; font-size: 0.75rem }
 
 .map { position: relative; container-type: inline-size }

@@ -7,12 +7,21 @@ import ../paint/plan { Plan }
 import ../paint/surface
 import ../rules/planner
 import ../rules/planting { Planting }
+import ../rules/sight { Spot }
 import ../state/nursery
 import ../state/quest
 import ../state/visit
 import ./commands { Command }
 
+// The presses of a double click or tap are within this many milliseconds and pixels of each other.
+// That's less than a square, so a quick pick of the next one still counts.
+const double_press_time = 500.0
+const double_press_slip = 16.0
+
+data Press { x: F64, y: F64, time: F64, walked_to: Spot }
+
 var size = Frame { width: 0.0, height: 0.0 }
+var last_press: Press? = none
 
 pub live middle = plan.middle_for(planner.plot_middle(quest.current.start), visit.spot)
 
@@ -58,7 +67,19 @@ fn keep_painted(canvas: HTMLCanvasElement) {
 
 fn choose(event: PointerEvent) {
   spot = @shown.spot_at(event.x / event.width, event.y / event.height) else return
-  if nursery.is_open { nursery.pick(spot) } else { visit.walk_to(spot) }
+  if nursery.is_open { return nursery.pick(spot) }
+
+  // The map may have followed her since the first press, and put another spot under this one.
+  if not repeats_last_press(event) { visit.walk_to(spot) }
+  @last_press = Press { x: event.x, y: event.y, time: event.time_stamp, walked_to: visit.spot }
+}
+
+// The browser's count allows for someone who has set a slower double click, but may leave out taps.
+fn repeats_last_press(event: PointerEvent) -> Bool {
+  last = @last_press else return false
+  (event.click_count > 1 or event.time_stamp - last.time <= double_press_time)
+    and (event.x - last.x).hypot(event.y - last.y) <= double_press_slip
+    and last.walked_to == visit.spot
 }
 
 table step_for(key: Str) -> Command? {
