@@ -58,6 +58,10 @@ async function in_page(work, ...values) {
   return reply.result.value
 }
 
+async function press(key) {
+  for (const type of ["keyDown", "keyUp"]) await send("Input.dispatchKeyEvent", { type, key }, sessionId)
+}
+
 async function eventually(what, holds) {
   const deadline = Date.now() + 40_000
   while (!await holds()) {
@@ -76,13 +80,42 @@ const pictures = () => in_page(() => [...document.querySelectorAll("canvas")].ma
 
 const are_same = (these, those) => JSON.stringify(these) == JSON.stringify(those)
 
+// This runs before the page does, and so finds the canvases that are never put on it too.
+function note_every_canvas() {
+  window.pens = new Set()
+  for (const { prototype } of [HTMLCanvasElement, OffscreenCanvas]) {
+    const get_context = prototype.getContext
+    prototype.getContext = function (...options) {
+      const pen = get_context.apply(this, options)
+      pens.add(pen)
+      return pen
+    }
+  }
+}
+
+// A browser may lose only some canvases, and gives them back one by one, wiped of all that was drawn.
+async function wipe(which, is_backward) {
+  const lost = [...pens].filter(({ canvas }) => which == "all" || (which == "shown") == !!canvas.isConnected)
+  for (const pen of lost) {
+    pen.reset()
+    pen.canvas.dispatchEvent(new Event("contextlost", { cancelable: true }))
+  }
+
+  for (const pen of is_backward ? lost.reverse() : lost) {
+    await new Promise(resolve => setTimeout(resolve))
+    pen.reset()
+    pen.canvas.dispatchEvent(new Event("contextrestored"))
+  }
+}
+
 try {
+  await send("Page.enable", {}, sessionId)
+  await send("Page.addScriptToEvaluateOnNewDocument", { source: `(${note_every_canvas})()` }, sessionId)
   await send("Emulation.setDeviceMetricsOverride", { width: 900, height: 600, deviceScaleFactor: 1, mobile: false }, sessionId)
   await send("Page.navigate", { url: `http://127.0.0.1:${server.address().port}/` }, sessionId)
   await eventually("the page opened", () => in_page(() => document.querySelector("[role=tab]") != null))
   await in_page(() => document.querySelectorAll("[role=tab]")[1].click())
-  await send("Input.dispatchKeyEvent", { type: "keyDown", key: "w", code: "KeyW" }, sessionId)
-  await send("Input.dispatchKeyEvent", { type: "keyUp", key: "w", code: "KeyW" }, sessionId)
+  await press("w")
 
   let before
   await eventually("she came to rest", async () => {
@@ -90,6 +123,18 @@ try {
     await sleep(2000)
     return before.length == 2 && are_same(before, await pictures())
   })
+
+  for (const [which, is_backward] of [["shown", false], ["unshown", false], ["all", false], ["all", true]]) {
+    await in_page(wipe, which, is_backward)
+    const is_as_before = async () => are_same(before, await pictures())
+    await eventually(`all was as before, with ${which} canvases wiped`, is_as_before)
+
+    // A canvas that isn't shown is only missed when the scene is next painted.
+    await press("s")
+    await eventually("she stepped back", async () => !await is_as_before())
+    await press("w")
+    await eventually(`all was as before, with ${which} canvases wiped and a step taken`, is_as_before)
+  }
 
   await in_page(() => {
     window.restored = 0
