@@ -21,6 +21,7 @@ It's written in Stet, whose pages are experimental. It has only been tried in Ch
     stet run --watch    # serves it on port 8080
     stet prove          # proves the claims
     stet test           # runs the tests, which need Node 22.15 and Chromium
+    stet test --scripts # also resets the graphics under the built page
     stet release        # writes the site to site/dist
 
 ## The map
@@ -162,6 +163,9 @@ back, opening a link or setting another erases it without asking.
   avenues are compared with plain models, so none is missing and none is extra. So are the trees
   within 59 rows in the middle of a walk. In two views, the nearer trunks are read back from the
   canvas. Shapes and colors are only spot-checked.
+- **A reset of the browser's graphics,** after which the scene and the map come back by themselves.
+  test/graphics_reset.mjs wipes the canvases in several ways, and then twice crashes Chromium's GPU
+  process. That GPU is drawn in software, and no real device has been tried.
 - **The map and the hints.** Its trees are read back on every side, and all 169 squares after each of
   the hints 2, 3 and 5. In challenge 2, the light squares are counted after all five. The words above
   it are compared with a plain search as you wander off each side, in five challenges with few answers.

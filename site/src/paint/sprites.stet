@@ -24,6 +24,10 @@ pub fn Sprites.get(self, bloom: Bloom, shape: Int) -> read Sprite {
   if bloom == :pink { @pink } else { @white[shape.floor_mod(white_shapes)] }
 }
 
+pub fn Sprites.canvases(self) -> List<HTMLCanvasElement> {
+  (@white + [@pink]).flat_map(sprite => sprite.bands + [sprite.carpet])
+}
+
 pub fn Sprite.at_depth(self, depth: F64) -> HTMLCanvasElement {
   @bands[max(band_depths.partition_point(nearest => nearest <= depth) - 1, 0)]
 }

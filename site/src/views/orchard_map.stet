@@ -58,12 +58,17 @@ fn plan_for_planting(planted: Planting) -> Plan {
 fn keep_painted(canvas: HTMLCanvasElement) {
   @size = surface.size_of(canvas)
   ResizeObserver(_ => @size = surface.size_of(canvas)).observe(canvas)
+
+  // The browser wipes a canvas when it resets its graphics.
+  canvas.on_contextrestored(_ => paint(canvas))
   loop {
     painted = (@shown, @size)
-    @shown.paint(surface.prepare(canvas, @size), @size.width)
+    paint(canvas)
     await until (@shown, @size) != painted
   }
 }
+
+fn paint(canvas: HTMLCanvasElement) { @shown.paint(surface.prepare(canvas, @size), @size.width) }
 
 fn choose(event: PointerEvent) {
   spot = @shown.spot_at(event.x / event.width, event.y / event.height) else return

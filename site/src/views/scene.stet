@@ -21,8 +21,17 @@ var began_on_a_sign = false
 
 live scenery = Picture { frame: @size, camera: visit.eye, blossoming: quest.pink_trees }
 
-fn keep_painted(canvas: HTMLCanvasElement) {
+// How often the browser has wiped the scene or a sprite, as it does when it resets its graphics.
+var wipes = 0
+
+// After a wipe the sprites are made afresh, since the browser may not have given them all back yet.
+task keep_painted {
+  restart on @wipes
+
+  await next_draw()
+  canvas = document.element("canvas#orchard")
   stamps = Sprites()
+  for used in stamps.canvases() + [canvas] { used.on_contextrestored(_ => @wipes += 1) }
   @size = surface.size_of(canvas)
   ResizeObserver(_ => @size = surface.size_of(canvas)).observe(canvas)
   loop {
@@ -86,12 +95,7 @@ pub view Scene() {
     on.pointerup={lift(event)}
     on.pointercancel={cancel(event)}
   >
-    <canvas
-      id="orchard"
-      role="img"
-      aria-label="Rows of almond trees, which go on forever"
-      on.mount={await keep_painted(element)}
-    ></canvas>
+    <canvas id="orchard" role="img" aria-label="Rows of almond trees, which go on forever"></canvas>
     <Signs frame={@size}/>
   </div>
 }
