@@ -38,7 +38,8 @@ The map keeps its place on the screen when the words around it change. Those abo
 that the longest would take, and the panel under it doesn't get shorter while it's open.
 
 A double click or tap walks you to the spot under its first press, though the map may have followed you
-since. That's a press within half a second and 16 pixels of the last. While you plant, each press counts.
+since. A press is part of one if it's within 16 pixels of the last, and comes within half a second or is
+counted as one by the browser. While you plant, each press counts.
 
 These must always hold:
 
@@ -188,7 +189,7 @@ back, opening a link or setting another erases it without asking.
 - All other words and signs, and turning, zooming and walking, including what counts as a stop.
 - The layout, in windows from 320 pixels by 200. At 390 by 800, by touch and by mouse, the map, its key
   and each kind of words above it are on the first screen. The map stays put through all of those words
-  in six windows, and in four when the panel is scrolled to its end.
+  in seven windows, and in four when the panel is scrolled to its end.
 - Saving, a full storage, a damaged chart, and use from two tabs, including one that missed the
   other's saves.
 

@@ -121,6 +121,8 @@ test "in any window, the map stays put whatever the panel says, and no words are
     (Pointer.finger, 390, 800),
     (Pointer.finger, 568, 320),
     (Pointer.finger, 844, 390),
+    // This panel is as narrow as any is with a scroll bar, which the test browser hides.
+    (Pointer.mouse, 289, 700),
     (Pointer.mouse, 900, 700),
     (Pointer.mouse, 1280, 720),
   )
