@@ -165,8 +165,8 @@ back, opening a link or setting another erases it without asking.
   within 59 rows in the middle of a walk. In two views, the nearer trunks are read back from the
   canvas. Shapes and colors are only spot-checked.
 - **A reset of the browser's graphics,** after which the scene and the map come back by themselves.
-  test/graphics_reset.mjs wipes the canvases in several ways, and then twice crashes Chromium's GPU
-  process. That GPU is drawn in software, and no real device has been tried.
+  The scripts in test/ wipe the canvases in several ways, and twice crash Chromium's GPU process.
+  That GPU is drawn in software, and no real device has been tried.
 - **The map and the hints.** Its trees are read back on every side, and all 169 squares after each of
   the hints 2, 3 and 5. In challenge 2, the light squares are counted after all five. The words above
   it are compared with a plain search as you wander off each side, in five challenges with few answers.
