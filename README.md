@@ -5,6 +5,7 @@ and each is named by a fraction: 2/5 goes two rows across for every five along.
 
 - **Turn** by dragging or with ← and →. **Zoom** with the wheel, a pinch, or + and −, and narrower
   avenues open between the wide ones.
+- **Click or tap** in the scene to face an avenue. Each one turns you, so a double click can turn you twice.
 - **Stop at an avenue,** and it flowers on your chart, which is the Stern–Brocot tree. Pick a bud to
   turn to one that you haven't found.
 - **Look behind** an avenue's first tree, to see the line of trees that it hides.
@@ -23,6 +24,8 @@ It's written in Stet, whose pages are experimental. It has only been tried in Ch
     stet test           # runs the tests, which need Node 22.15 and Chromium
     stet test --scripts # also resets the graphics under the built page
     stet release        # writes the site to site/dist
+
+When they're run as root, the scripts in test/ start Chromium without its sandbox.
 
 ## The map
 
