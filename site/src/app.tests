@@ -1,9 +1,30 @@
 import test_tabs { BrowserTab, css, wait }
 import ./helpers {
-  drag_round, far_link, open_map, open_orchard, open_window, orchard, plant, rest, text_of, x_of,
+  charted, drag_round, far_link, open_map, open_orchard, open_window, orchard, plant, rest, text_of,
+  x_of,
 }
 
 with test_tabs
+
+// README.md takes a newcomer through these steps.
+test "a new visitor finds her first avenue, and walks down it to solve the first challenge" {
+  tab = open_orchard()
+  expect text_of(tab, "#position, #bearing, h2") == "7° | At the gate | No avenues yet"
+  tab.click("Find 1/0")
+  rest()
+  expect text_of(tab, "#bearing, #avenue, .caption strong, h2")
+    == "90° | 1/0 | Straight across the rows | 1 avenue found"
+
+  tab.click("Walk down it")
+  wait(2s)
+  expect tab.is_visible("Challenge 1 solved: every pink tree is visible from here.")
+  rest()
+  expect text_of(tab, "#position, #avenue") == "1 east, 0 north | 4/7" and charted(tab) == "1/0 4/7"
+  expect tab.is_visible("2 avenues found")
+  tab.click("Map and challenge")
+  expect text_of(tab, "h2, #solved, #in-sight") == "Challenge 1 | 1 solved | 3 of 3 visible"
+  expect tab.is_visible("Next challenge") and tab.is_visible("One more tree")
+}
 
 test "dragging north into the middle puts the nearest trunk there, with grass on each side" {
   tab = open_orchard()

@@ -178,3 +178,27 @@ test "a tab that slept through another's planting neither solves the numbered on
   expect text_of(tab, "h2, #solved") == "Your challenge | 0 solved"
   expect text_of(tab, "#task").starts_with("Find a spot from which all 3")
 }
+
+test "both challenges open from their saves, each with its own spot and hints" {
+  tab = open_map()
+  for (key, saved) in [
+    ("challenge", `{"number":2,"start":{"east":1,"north":0},"outcome":"open","solved_before":1}`),
+    ("hints", "[[2,1]]"),
+    ("spot", `{"east":3,"north":0}`),
+    (
+      "own",
+      `{"planted":{"start":{"east":3,"north":0},"trees":"0,2,0,3,1,2"},"outcome":"open","hint_count":2}`,
+    ),
+    ("own_spot", `{"east":3,"north":-1}`),
+  ] {
+    tab.store(:local, key, saved, is_heard: false)
+  }
+
+  reload_map(tab)
+  expect state_of(tab) == "3 east, 1 south | Your challenge | 1 solved | 1 of 3 visible"
+  expect text_of(tab, "#task").ends_with("a factor of 2 or 3.")
+  tab.click("Back to challenge 2")
+  rest()
+  expect state_of(tab) == "3 east, 0 north | Challenge 2 | 1 solved | 1 of 4 visible"
+  expect text_of(tab, "#task").ends_with("a factor of 2.")
+}

@@ -190,3 +190,14 @@ test "she can have one more tree when the browser won't save anything" {
   click_and_rest(tab, ["One more tree"])
   expect state_of(tab) == "1 east, 0 north | Your challenge | 1 solved | 3 of 4 visible"
 }
+
+test "she's told when the answers are beyond the map, but the part that she sees has one" {
+  set_time_limit(120s)
+  tab = open_map()
+  tab.store(:local, "challenge", `{"number":4}`)
+  for _ in 0..3 { click_and_rest(tab, ["Show me", "One more tree"]) }
+  expect text_of(tab, "#position") == "3 west, 4 south"
+  expect text_of(tab, "#task")
+    == "The new tree is B. The answers lie beyond the map that you began on. This part has one. "
+      + "All 9 pink trees must be visible."
+}

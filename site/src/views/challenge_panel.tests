@@ -360,3 +360,13 @@ test "wherever she wanders, with any hints, she's never sent to search a map tha
 
   expect empty_maps > 0
 }
+
+test "she's told to head back once the map has followed her away from all its answers" {
+  tab = open_window(:mouse, 1280, 720, address: "/?trees={sparse_patterns[1]}")
+  for _ in 0..3 { tab.click("Step south") }
+  expect text_of(tab, "#task")
+    == "No answer is on this part of the map. Head back toward the start. All 9 pink trees must be visible."
+  tab.click("Step north")
+  expect text_of(tab, "#task")
+    == "Find a spot from which all 9 pink trees are visible. Pick a spot on the map to walk there."
+}

@@ -146,3 +146,41 @@ fn position_of(east: Int, north: Int) -> Text {
   "{east.abs()} {if east < 0 { "west" } else { "east" }}, "
     + "{north.abs()} {if north < 0 { "south" } else { "north" }}"
 }
+
+test "while she plants there are no arrow buttons, and each press of a double click counts" {
+  tab = open_map()
+  expect tab.count(css(".steps button")) == 4
+  tab.click("Plant your own")
+  expect tab.count(css(".steps button")) == 0
+  press_map(tab, 2, 3)
+  expect text_of(tab, "#cursor") == "2 east, 3 north: pink" and tab.count(css("li")) == 1
+  wait(150ms)
+  press_map(tab, 2, 3)
+  expect text_of(tab, "#cursor") == "2 east, 3 north: white" and tab.count(css("li")) == 0
+
+  tab.click("Cancel")
+  tab.double_click("Step east")
+  rest()
+  expect text_of(tab, "#position, #solved") == "2 east, 0 north | 1 solved"
+}
+
+test "two quick presses aren't a double click if she has taken a step between them" {
+  tab = open_map()
+  press_map(tab, 3, 3)
+  wait(100ms)
+  tab.press("w")
+  expect text_of(tab, "#position") == "3 east, 4 north"
+  wait(100ms)
+  press_map(tab, 3, 3)
+  rest()
+  expect text_of(tab, "#position, #solved") == "3 east, 3 north | 0 solved"
+}
+
+test "on the map, an arrow with Alt, Ctrl or Meta neither steps nor turns" {
+  tab = open_map()
+  for held in ["alt", "ctrl", "meta"] { tab.press_in(css("#map"), "{held}+up") }
+  rest()
+  expect text_of(tab, "#bearing, #position") == "7° | At the gate"
+  tab.press("up")
+  expect text_of(tab, "#position") == "0 east, 1 north"
+}

@@ -128,3 +128,9 @@ test "a walk that's still under way when she cancels counts, and one that has en
   expect text_of(tab, "#task").starts_with("You found a spot")
   expect text_of(tab, "#solved") == (if is_own { "0 solved" } else { "1 solved" })
 }
+
+test "a lone answer is counted in the singular" {
+  tab = open_planting()
+  plant(tab, [(-4, 4), (-3, 7), (-2, 5), (0, 8), (0, 9), (4, 6), (4, 7), (5, 9)])
+  expect verdict_on(tab) == "1 answer on the map."
+}
