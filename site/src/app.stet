@@ -3,6 +3,7 @@ import widgets/dialog
 import widgets/toasts
 import widgets/tooltips
 import ./state/notebook
+import ./state/numbered
 import ./state/own
 import ./state/quest
 import ./state/visit
@@ -16,6 +17,7 @@ import ./views/toolbar { Toolbar }
 
 // Starting over can't be undone, so no handler does it until she has said yes.
 claim before notebook.start_over() { dialog.confirm returned true }
+claim before numbered.start_over() { dialog.confirm returned true }
 claim before own.start_over() { dialog.confirm returned true }
 claim before quest.start_over() { dialog.confirm returned true }
 claim before visit.start_over() { dialog.confirm returned true }

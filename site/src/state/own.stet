@@ -6,7 +6,8 @@ import ../rules/challenge { Challenge }
 import ../rules/pattern
 import ../rules/progress { Outcome }
 import ../rules/sieve { HintCount, one_more_hint }
-import ../rules/sight { Spot }
+import ../rules/sight { Spot, gate }
+import ./round { Round }
 
 // No answer is saved, so a reload has to find one again.
 data Planted { start: Spot, trees: Text }
@@ -14,12 +15,25 @@ data Attempt { planted: Planted, outcome: Outcome = :open, hint_count: HintCount
 Attempt is Json
 
 live saved = storage.slot<Attempt?>("own", none)
-live planted = @saved.value?.planted
+live saved_spot = storage.slot("own_spot", gate)
 
-pub live current = set_again(@planted)
-pub live is_set = @current is not none
-pub live outcome = @saved.value?.outcome else Outcome.open
-pub live hint_count: HintCount = @saved.value?.hint_count else 0
+// These stand apart so that the trees are judged again only for another challenge.
+live planted = @saved.value?.planted
+live judged = set_again(@planted)
+
+// It's none if she has no challenge of her own.
+pub live in_play: Round? = if @judged is some(found) and @saved.value is some(attempt) {
+  Round {
+    kind: :own,
+    title: "Your challenge",
+    set: found,
+    outcome: attempt.outcome,
+    hint_count: attempt.hint_count,
+    saved_spot: @saved_spot.value,
+  }
+} else {
+  none
+}
 
 fn set_again(kept: Planted?) -> Challenge? {
   Planted { start, trees } = try kept
@@ -30,7 +44,10 @@ pub fn set(found: Challenge) {
   @saved.set(Attempt { planted: Planted { start: found.start, trees: pattern.write(found) } })
 }
 
-// Each of these three leaves alone a challenge that another tab set while this one was asleep.
+pub fn save_spot(spot: Spot) { @saved_spot.set(spot) }
+
+// Each change from here to `drop` leaves alone a challenge that another tab set while this one was
+// asleep.
 
 pub fn take_hint() {
   seen = @planted
@@ -39,8 +56,16 @@ pub fn take_hint() {
   })
 }
 
+// Returns whether stopping here solved it.
+pub fn stop_at(spot: Spot) -> Bool {
+  @judged is some(found) and found.is_solved_at(spot) and finish(:solved)
+}
+
+// Returns whether she's to be shown the answer.
+pub fn give_up() -> Bool { finish(:shown) }
+
 // Returns false unless it was still open.
-pub fn finish(ending: Outcome) -> Bool {
+fn finish(ending: Outcome) -> Bool {
   seen = @planted
   @saved.change(newest => {
     attempt = newest else return false
@@ -57,4 +82,7 @@ pub fn drop() {
 
 pub fn catch_up() { @saved.read_again() }
 
-pub fn start_over() { @saved.set(none) }
+pub fn start_over() {
+  @saved.set(none)
+  @saved_spot.set(gate)
+}

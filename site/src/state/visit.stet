@@ -1,22 +1,18 @@
 // Where the visitor is and what she's looking at.
-import storage
 import ../motion/gaze { Gaze }
 import ../motion/visitor { Visitor }
 import ../rules/avenue { Avenue }
 import ../rules/sight { Spot, gate }
-import ./own
+import ./quest
 
 // She begins between two avenues, so that the first one is hers to find.
 pub const first_heading = 0.12
 
-// Her spot in a challenge of her own is saved apart, so the other stays where she left it.
-live saved_spot = storage.slot("spot", gate)
-live saved_own_spot = storage.slot("own_spot", gate)
+var her = Visitor(quest.saved_spot, first_heading)
 
-var her = Visitor(if own.is_set { @saved_own_spot.value } else { @saved_spot.value }, first_heading)
-
-// Whether her last walk was part of a challenge of her own, which may have been dropped since.
-pub var walked_for_own = own.is_set
+// Only a walk that she takes in the numbered challenge can solve it. So the walk back to it can't,
+// and nor can a walk in her own, even if another tab drops that on the way.
+pub var can_solve_numbered = quest.kind == :numbered
 
 pub live eye = @her.eye()
 pub live sight_line = @her.gaze
@@ -45,18 +41,14 @@ pub fn toggle_lean() { @her.toggle_lean() }
 
 pub fn walk_to(destination: Spot) {
   @her.walk_to(destination)
-  @walked_for_own = own.is_set
-  if own.is_set { @saved_own_spot.set(destination) } else { @saved_spot.set(destination) }
+  @can_solve_numbered = quest.kind == :numbered
+  quest.save_spot(destination)
 }
 
-// Another tab may have saved its own spot since she last moved.
-pub fn note_where_she_leaves() {
-  if not own.is_set { @saved_spot.set(@spot) }
-}
-
-pub fn walk_back_from_own() {
-  @her.walk_to(@saved_spot.value)
-  @walked_for_own = true
+// Going back solves nothing, even if she left the numbered challenge on her way to an answer.
+pub fn walk_back_to_numbered() {
+  @her.walk_to(quest.saved_spot)
+  @can_solve_numbered = false
 }
 
 pub fn step(east: Int, north: Int) { walk_to(@spot.moved(east, north) else return) }
@@ -68,9 +60,7 @@ pub fn tour(trees: [Spot]) {
 
 pub fn start_over() {
   @her = Visitor(gate, first_heading)
-  @walked_for_own = false
-  @saved_spot.set(gate)
-  @saved_own_spot.set(gate)
+  @can_solve_numbered = true
 }
 
 fn prefers_less_motion() -> Bool { Window.matches_media("(prefers-reduced-motion: reduce)") }

@@ -1,7 +1,7 @@
 // The challenge: what it asks, the map, and how each blossoming tree looks from where she stands.
 import ../rules/advice
 import ../rules/sight
-import ../state/own
+import ../state/numbered
 import ../state/quest
 import ../state/visit
 import ./orchard_map { OrchardMap }
@@ -17,10 +17,8 @@ pub view ChallengePanel() {
   <section class="stack" tabindex="-1">
     <AboveMap>
       view heading() {
-        <h2>
-          if own.is_set { "Your challenge" } else { "Challenge {quest.number}" }
-        </h2>
-        <span id="solved" class="badge end">"{quest.solved_count} solved"</span>
+        <h2>{quest.title}</h2>
+        <span id="solved" class="badge end">"{numbered.solved_count} solved"</span>
       }
       <p id="task" aria-live="polite">
         match quest.outcome {
@@ -28,8 +26,7 @@ pub view ChallengePanel() {
           :solved => <strong>
             "You found a spot where no trunk hides any of the {@trees.size} pink trees!"
           </strong>
-          :shown if own.is_set => "You were shown a spot for this one."
-          :shown => "You were shown a spot for this one. The next is yours to find."
+          :shown => "{quest.kind.once_shown}"
         }
       </p>
     </AboveMap>
@@ -54,17 +51,17 @@ pub view ChallengePanel() {
             "One more tree"
           </button>
         }
-        if not own.is_set {
+        if quest.kind == :numbered {
           <button class="small primary" on.click={quest.begin_next()}>"Next challenge"</button>
         }
       }
     </div>
     <div class="row">
-      if own.current is some(set) { <CopyLink set={set}/> }
+      if quest.kind == :own { <CopyLink set={quest.current}/> }
       <button class="small" on.click={begin_planting()}>"Plant your own"</button>
-      if own.is_set {
+      if quest.kind == :own {
         <button class="small" on.click={quest.go_back_to_numbered()}>
-          "Back to challenge {quest.number}"
+          "Back to challenge {numbered.number}"
         </button>
       }
     </div>
