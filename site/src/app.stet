@@ -2,6 +2,7 @@
 import widgets/dialog
 import widgets/toasts
 import widgets/tooltips
+import ./state/ending
 import ./state/notebook
 import ./state/numbered
 import ./state/own
@@ -26,7 +27,7 @@ view Page() {
   <main class="light" on.keydown={commands.press(event)}>
     <div class="stage">
       <Scene/>
-      if quest.celebrate.running { <Petals/> }
+      if ending.celebrate.running { <Petals/> }
       <Toolbar/>
       <Remark/>
       <Caption/>

@@ -1,8 +1,11 @@
 // The challenge: what it asks, the map, and how each blossoming tree looks from where she stands.
 import ../rules/advice
 import ../rules/sight
+import ../state/ending
 import ../state/numbered
+import ../state/one_more
 import ../state/quest
+import ../state/switching
 import ../state/visit
 import ./orchard_map { OrchardMap }
 import ./sharing { CopyLink }
@@ -22,7 +25,7 @@ pub view ChallengePanel() {
       }
       <p id="task" aria-live="polite">
         match quest.outcome {
-          :open => "{@whereabouts.in_words(@trees.size, quest.hints, quest.new_letter)}"
+          :open => "{@whereabouts.in_words(@trees.size, quest.hints, one_more.new_letter)}"
           :solved => <strong>
             "You found a spot where no trunk hides any of the {@trees.size} pink trees!"
           </strong>
@@ -37,7 +40,7 @@ pub view ChallengePanel() {
         <button class="small" disabled={not quest.has_more_hints} on.click={quest.take_hint()}>
           "Hint"
         </button>
-        <button class="small" on.click={quest.show_answer()}>"Show me"</button>
+        <button class="small" on.click={ending.show_answer()}>"Show me"</button>
         <button
           class="small"
           disabled={visit.spot == quest.current.start}
@@ -46,13 +49,13 @@ pub view ChallengePanel() {
           "Back to start"
         </button>
       } else {
-        if quest.offers_one_more {
+        if one_more.is_offered {
           <button id="one-more" class="small" on.click={add_one_more_tree()}>
             "One more tree"
           </button>
         }
         if quest.kind == :numbered {
-          <button class="small primary" on.click={quest.begin_next()}>"Next challenge"</button>
+          <button class="small primary" on.click={switching.begin_next()}>"Next challenge"</button>
         }
       }
     </div>
@@ -60,7 +63,7 @@ pub view ChallengePanel() {
       if quest.kind == :own { <CopyLink set={quest.current}/> }
       <button class="small" on.click={begin_planting()}>"Plant your own"</button>
       if quest.kind == :own {
-        <button class="small" on.click={quest.go_back_to_numbered()}>
+        <button class="small" on.click={switching.go_back_to_numbered()}>
           "Back to challenge {numbered.number}"
         </button>
       }
@@ -70,12 +73,12 @@ pub view ChallengePanel() {
 }
 
 fn add_one_more_tree() {
-  quest.add_one_more_tree()
+  switching.add_one_more_tree()
   Window.focus("map")
 }
 
 fn begin_planting() {
-  quest.begin_planting()
+  switching.begin_planting()
   Window.focus("map")
   Window.scroll("side", 0, 0)
 }

@@ -3,7 +3,7 @@ import ../rules/planner
 import ../rules/planting { Planting }
 import ../rules/verdict { Verdict }
 import ../state/nursery
-import ../state/quest
+import ../state/switching
 import ../state/visit
 import ./orchard_map { OrchardMap }
 import ./steady { AboveMap }
@@ -40,7 +40,7 @@ pub view PlantingPanel(planted: Planting, judged: Verdict) {
 }
 
 fn set_it() {
-  quest.begin_own(nursery.judged?.challenge() else return)
+  switching.begin_own(nursery.judged?.challenge() else return)
   Window.focus("map")
 }
 

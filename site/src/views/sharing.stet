@@ -4,7 +4,7 @@ import router
 import widgets/toasts
 import ../rules/challenge { Challenge }
 import ../rules/pattern
-import ../state/quest
+import ../state/switching
 import ../state/visit
 
 fn page_path() -> Text { router.url.cut('#').0.cut('?').0 }
@@ -24,7 +24,7 @@ pub fn open_link() -> Bool {
     return false
   }
 
-  quest.begin_own(set)
+  switching.begin_own(set)
   true
 }
 
