@@ -2,10 +2,11 @@
 import browser
 import math { pi, tau }
 import ../motion/camera { Camera }
-import ../rules/planner { plot_reach }
+import ../rules/challenge { letters }
+import ../rules/map { map_reach, square }
 import ../rules/sight { Spot }
 
-const rows_shown = F64(2 * plot_reach + 1)
+const rows_shown = F64(2 * map_reach + 1)
 const grass = "#4c7c52"
 const shade = "#2c5540"
 const white = "#fffaf0"
@@ -26,23 +27,11 @@ pub data Plan {
   marked: List<Spot> = [],
 }
 
-// The map stays on its plot while she does, and otherwise moves just enough to keep her on it.
-pub fn middle_for(plot_middle: Spot, standing: Spot) -> Spot {
-  Spot {
-    east: follow(plot_middle.east, standing.east),
-    north: follow(plot_middle.north, standing.north),
-  }
-}
-
-fn follow(middle: Int, position: Int) -> Int {
-  middle.clamp(position - plot_reach, position + plot_reach)
-}
-
 // The spot at a point that's given as shares of the map's width and height.
 pub fn Plan.spot_at(self, x: F64, y: F64) -> Spot? { @middle.moved(row_at(x), -row_at(y)) }
 
 fn row_at(share: F64) -> Int {
-  ((share - 0.5) * rows_shown).round().to_int_clamped(-plot_reach, plot_reach)
+  ((share - 0.5) * rows_shown).round().to_int_clamped(-map_reach, map_reach)
 }
 
 // The pen counts in rows from the middle of the map.
@@ -57,7 +46,7 @@ pub fn Plan.paint(self, pen: CanvasRenderingContext2D, width: F64) {
   pen.scale(width / rows_shown, width / rows_shown)
 
   @paint_beam(pen)
-  for tree in planner.square(@middle, plot_reach) {
+  for tree in square(@middle, map_reach) {
     is_lit = @is_lit(tree)
     dot(pen, @point(tree), if is_lit { 0.17 } else { 0.14 }, if is_lit { white } else { shade })
   }
@@ -70,7 +59,7 @@ pub fn Plan.paint(self, pen: CanvasRenderingContext2D, width: F64) {
     for tree in @blossoming { @paint_sight_line(pen, tree) }
   }
 
-  for i, tree in @blossoming { @paint_blossom(pen, tree, planner.letters[i]) }
+  for i, tree in @blossoming { @paint_blossom(pen, tree, letters[i]) }
   dot(pen, @eye_point(), 0.38, bark)
   dot(pen, @eye_point(), 0.29, gold)
 }

@@ -1,6 +1,6 @@
 // What the words above the map ask of her while a challenge is open.
 import ./challenge { Challenge, Hint }
-import ./planner { is_within, plot_middle, plot_reach, square }
+import ./map { is_within, map_middle, map_reach, square }
 import ./sight { Spot }
 
 // The map follows her past its edge, so the part that she sees may not be the one she began on.
@@ -9,15 +9,15 @@ pub type Answers = on_the_map | left_behind | beyond_the_map | reached
 pub fn where_answers_lie(set: Challenge, middle_shown: Spot) -> Answers {
   // She's sent to search the map that she sees just when it has an answer.
   claim (result is :on_the_map | :reached) == any spot: Spot {
-    is_within(plot_reach, middle_shown, spot) and set.is_solved_at(spot)
+    is_within(map_reach, middle_shown, spot) and set.is_solved_at(spot)
   }
 
   // She's told that the answers lie beyond the challenge's map just when they all do.
   claim (result is :beyond_the_map | :reached) == every spot: Spot {
-    if set.is_solved_at(spot) { not is_within(plot_reach, plot_middle(set.start), spot) }
+    if set.is_solved_at(spot) { not is_within(map_reach, map_middle(set.start), spot) }
   }
 
-  match (has_answer(set, plot_middle(set.start)), has_answer(set, middle_shown)) {
+  match (has_answer(set, map_middle(set.start)), has_answer(set, middle_shown)) {
     (true, true) => :on_the_map
     (true, false) => :left_behind
     (false, false) => :beyond_the_map
@@ -26,7 +26,7 @@ pub fn where_answers_lie(set: Challenge, middle_shown: Spot) -> Answers {
 }
 
 fn has_answer(set: Challenge, middle: Spot) -> Bool {
-  square(middle, plot_reach).any(spot => set.is_solved_at(spot))
+  square(middle, map_reach).any(spot => set.is_solved_at(spot))
 }
 
 pub fn Answers.in_words(self, tree_count: Int, hints: [Hint], new_letter: Text?) -> Text {

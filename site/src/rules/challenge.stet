@@ -4,6 +4,9 @@ import ./sight { Spot, is_visible }
 
 pub const fewest_trees = 3
 
+// What the trees are called, from west to east.
+pub const letters = ["A", "B", "C", "D", "E", "F", "G", "H", "I", "J", "K", "L"]
+
 pub fn sees_all(spot: Spot, trees: [Spot]) -> Bool {
   claim result == every tree in trees { is_visible(spot, tree) }
 
@@ -19,16 +22,17 @@ pub type Challenge {
   claim sees_all(@answer, @trees)
   claim @trees.size >= fewest_trees and not sees_all(@start, @trees)
 
-// Searches a plot for an answer, and sets the challenge only if it finds one.
-pub fn Challenge.set(start: Spot, trees: [Spot], plot: [Spot]) -> Challenge? {
+// Searches these spots for an answer, and sets the challenge only if it finds one.
+pub fn Challenge.set(start: Spot, trees: [Spot], searched: [Spot]) -> Challenge? {
   spec is_worth_setting = trees.size >= fewest_trees and not sees_all(start, trees)
-  claim (result is not none) == (is_worth_setting and any spot in plot { sees_all(spot, trees) })
+  claim (result is not none)
+    == (is_worth_setting and any spot in searched { sees_all(spot, trees) })
   claim if result is some(set) {
-    set.start == start and set.trees == trees and plot.has(set.answer)
+    set.start == start and set.trees == trees and searched.has(set.answer)
   }
 
   if trees.size < fewest_trees or sees_all(start, trees) { return none }
-  answer = try plot.first_where(spot => sees_all(spot, trees))
+  answer = try searched.first_where(spot => sees_all(spot, trees))
   Challenge { start, trees, answer }
 }
 

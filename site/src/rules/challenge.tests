@@ -18,8 +18,8 @@ expect Challenge.set(gate, row[..2], spots([(1, 1)])) is none
 expect Challenge.set(Spot { east: 1, north: 1 }, row, spots([(1, 1)])) is none
 
 // One corner is always an even number of rows away in both directions.
-test "four trees in a square are never set" (plot: List<Spot>) {
-  expect Challenge.set(gate, spots([(3, 3), (3, 4), (4, 3), (4, 4)]), plot) is none
+test "four trees in a square are never set" (searched: List<Spot>) {
+  expect Challenge.set(gate, spots([(3, 3), (3, 4), (4, 3), (4, 4)]), searched) is none
 }
 
 test "standing on a blossoming tree's own spot doesn't count as seeing it" {

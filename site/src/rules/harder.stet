@@ -1,7 +1,8 @@
 // "One more tree", which spoils the answer that the visitor stands on.
 import ./challenge { Challenge, sees_all }
-import ./planner { plot_middle, plot_reach, square }
-import ./planting { Planting, can_plant, is_on_map, most_trees, search_steps }
+import ./map { is_on_map, map_middle, map_reach, square }
+import ./planner
+import ./planting { Planting, can_plant, most_own_trees, search_steps }
 import ./progress { Outcome }
 import ./sight { Spot, is_visible, shared_factor }
 import ./verdict { is_no_worse, judge, rank }
@@ -15,7 +16,7 @@ pub fn is_offered(set: Challenge, outcome: Outcome, standing: Spot) -> Bool {
 
   outcome != :open
     and set.is_solved_at(standing)
-    and set.trees.size < most_trees
+    and set.trees.size < most_own_trees
     and Planting.of(set.start, set.trees) is not none
 }
 
@@ -58,7 +59,7 @@ pub fn add_tree(set: Challenge, standing: Spot, most_steps: u8 = search_steps) -
       and set.trees.size < 12
       and any tree: Spot { will_do(set, standing, tree, most_steps) })
 
-  nearest_first = square(plot_middle(set.start), plot_reach).sorted_by(tree => rank(standing, tree))
+  nearest_first = square(map_middle(set.start), map_reach).sorted_by(tree => rank(standing, tree))
   for tree in nearest_first {
     if try_tree(set, standing, tree, most_steps) is some(found) {
       prove every other: Spot {

@@ -1,6 +1,5 @@
 import random
 import ./pattern
-import ./planner
 import ./planting { planted_at_gate, spot }
 import ./sight { gate }
 

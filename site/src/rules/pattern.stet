@@ -1,5 +1,6 @@
 // A challenge's trees as text, for a link or a save: each one's east and north from the start.
 import ./challenge { Challenge }
+import ./map { is_on_map }
 import ./planting { Planting, Refusal }
 import ./sight { Coordinate, Spot }
 import ./verdict { Verdict, judge }
@@ -26,9 +27,7 @@ pub fn read(text: Str, standing: Spot) -> Challenge {
     result.start == Planting(standing).start
       and result.trees.size <= 12
       and result.trees.all_distinct(tree => tree)
-      and every tree in result.trees {
-        planting.is_on_map(result.start, tree) and tree != result.start
-      }
+      and every tree in result.trees { is_on_map(result.start, tree) and tree != result.start }
   }
 
   var numbers = List<Int>()

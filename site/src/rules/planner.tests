@@ -1,5 +1,5 @@
 fn answer_count(challenge: Challenge) -> Int {
-  square(plot_middle(challenge.start), plot_reach).count(spot => challenge.is_solved_at(spot))
+  square(map_middle(challenge.start), map_reach).count(spot => challenge.is_solved_at(spot))
 }
 
 fn pattern(number: Int) -> Text {
@@ -41,15 +41,15 @@ test "later challenges have far fewer answers" {
   expect answer_count(numbered(each(8..14), gate)) <= 4
 }
 
-test "the trees are all different, and they and the answer are in the plot" (
+test "the trees are all different, and they and the answer are on the map" (
   number: Int,
   start: Spot,
 ) {
   set_time_limit(120s)
   challenge = numbered(number, start)
-  plot = square(plot_middle(challenge.start), plot_reach)
+  map_spots = square(map_middle(challenge.start), map_reach)
   expect Set.of(challenge.trees).size == challenge.trees.size
-  expect challenge.trees.all(tree => plot.has(tree)) and plot.has(challenge.answer)
+  expect challenge.trees.all(tree => map_spots.has(tree)) and map_spots.has(challenge.answer)
 }
 
 test "a challenge has the same pattern wherever it starts" {

@@ -1,8 +1,9 @@
 // The trees that a visitor picks for a challenge of her own.
-import ./planner { is_within, letters, plot_middle, plot_reach }
+import ./challenge { letters }
+import ./map { is_on_map }
 import ./sight { Spot, farthest, gate }
 
-pub const most_trees = 12
+pub const most_own_trees = 12
 
 // How many steps from the start an answer is looked for.
 pub const search_steps = 100
@@ -13,13 +14,13 @@ pub fn Refusal.in_words(self) -> Text {
   match self {
     :on_the_start => "A pink tree can't stand on the start."
     :off_the_map => "A pink tree can't stand off the map."
-    :too_many => "There can't be more than {most_trees} pink trees."
+    :too_many => "There can't be more than {most_own_trees} pink trees."
   }
 }
 
 pub type Planting { pub readonly start: Spot, pub readonly trees: List<Spot> }
   claim has_room(@start)
-  claim @trees.size <= most_trees <= letters.size
+  claim @trees.size <= most_own_trees <= letters.size
   claim every tree in @trees { is_on_map(@start, tree) and tree != @start }
   // They're in the order of their letters, and so none is there twice.
   claim every later in 0..@trees.size {
@@ -29,12 +30,6 @@ pub type Planting { pub readonly start: Spot, pub readonly trees: List<Spot> }
 // Whether all the spots that may be searched are in the orchard.
 fn has_room(start: Spot) -> Bool {
   max(start.east.abs(), start.north.abs()) <= farthest - search_steps
-}
-
-pub fn is_on_map(start: Spot, spot: Spot) -> Bool {
-  claim if has_room(start) { result == is_within(plot_reach, plot_middle(start), spot) }
-
-  -6 <= spot.east - start.east <= 6 and -2 <= spot.north - start.north <= 10
 }
 
 fn letter_order(tree: Spot) -> (Int, Int) { (tree.east, tree.north) }
@@ -97,7 +92,7 @@ pub fn Planting.toggle(edit self, spot: Spot) -> Refusal? {
 
   if spot == @start { return :on_the_start }
   if not is_on_map(@start, spot) { return :off_the_map }
-  if @trees.size == most_trees { return :too_many }
+  if @trees.size == most_own_trees { return :too_many }
   at = @trees.find_where(tree => letter_order(spot) < letter_order(tree)) else @trees.size
   @trees.insert(at, spot)
   none

@@ -1,8 +1,8 @@
 // Whether the trees that she has planted make a challenge, and if not, why not.
 import ./challenge { Challenge, fewest_trees, sees_all }
 import ./factors { divides_both }
-import ./planner { plot_middle, plot_reach, square }
-import ./planting { Planting, is_on_map, search_steps }
+import ./map { is_on_map, map_middle, map_reach, square }
+import ./planting { Planting, search_steps }
 import ./sight { Spot }
 
 pub type Verdict =
@@ -74,7 +74,7 @@ pub fn judge(planted: Planting, most_steps: u8 = search_steps) -> Verdict {
   if culprits(trees, 2) is some(four) { return :impossible(2, four) }
   if culprits(trees, 3) is some(nine) { return :impossible(3, nine) }
 
-  answers = square(plot_middle(start), plot_reach).filter(spot => sees_all(spot, trees))
+  answers = square(map_middle(start), map_reach).filter(spot => sees_all(spot, trees))
   if set_nearest(start, trees, answers) is some(set) { return :on_the_map(answers.size, set) }
 
   farther = square(start, most_steps)

@@ -1,7 +1,8 @@
 // The trees that the visitor is picking for a challenge of her own. They aren't saved until it's
 // set.
 import widgets/toasts
-import ../rules/planting { Planting, is_on_map }
+import ../rules/map { is_on_map }
+import ../rules/planting { Planting }
 import ../rules/sight { Spot, gate }
 import ../rules/verdict { judge }
 

@@ -1,7 +1,7 @@
 // "One more tree": when it's offered, and which tree it last added.
 import widgets/toasts
+import ../rules/challenge { letters }
 import ../rules/harder { Harder }
-import ../rules/planner
 import ./quest
 import ./visit
 
@@ -16,7 +16,7 @@ pub live new_letter: Text? = if @last_made is some(made)
     and made.set == quest.current
     and quest.outcome == :open
     and quest.hints.is_empty() {
-  made.set.trees.find(made.added).map(at => Text(planner.letters[at]))
+  made.set.trees.find(made.added).map(at => Text(letters[at]))
 } else {
   none
 }

@@ -2,6 +2,7 @@
 import ../motion/gaze { Gaze }
 import ../motion/visitor { Visitor }
 import ../rules/avenue { Avenue }
+import ../rules/map
 import ../rules/sight { Spot, gate }
 import ./quest
 
@@ -29,6 +30,9 @@ pub live settled_on = if @sight_line.mode is :resting | :diving and not @her.is_
 // The spot that she's on, or is walking to.
 pub live spot = @her.walk.to
 pub live has_arrived = @her.walk.has_arrived()
+
+// The middle of the map that she sees, which follows her past its edge.
+pub live middle_shown = map.middle_shown(quest.current.start, @spot)
 
 pub fn look(change: fn(edit Gaze)) { @her.look(change) }
 

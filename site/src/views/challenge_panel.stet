@@ -14,7 +14,7 @@ import ./tree_list { TreeList }
 
 live trees = quest.current.trees
 live visible_count = @trees.count(tree => sight.is_visible(visit.spot, tree))
-live whereabouts = advice.where_answers_lie(quest.current, orchard_map.middle)
+live whereabouts = advice.where_answers_lie(quest.current, visit.middle_shown)
 
 pub view ChallengePanel() {
   <section class="stack" tabindex="-1">

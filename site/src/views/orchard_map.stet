@@ -5,7 +5,7 @@ import ../motion/camera { Camera }
 import ../paint/frame { Frame }
 import ../paint/plan { Plan }
 import ../paint/surface
-import ../rules/planner
+import ../rules/map { map_middle, map_reach, square }
 import ../rules/planting { Planting }
 import ../rules/sight { Spot }
 import ../state/nursery
@@ -23,10 +23,7 @@ data Press { x: F64, y: F64, time: F64, walked_to: Spot }
 var size = Frame { width: 0.0, height: 0.0 }
 var last_press: Press? = none
 
-pub live middle = plan.middle_for(planner.plot_middle(quest.current.start), visit.spot)
-
-live ruled_out =
-  planner.square(@middle, planner.plot_reach).filter(spot => quest.is_ruled_out(spot))
+live ruled_out = square(visit.middle_shown, map_reach).filter(spot => quest.is_ruled_out(spot))
 
 live shown = if nursery.draft is some(planted) {
   plan_for_planting(planted)
@@ -36,7 +33,7 @@ live shown = if nursery.draft is some(planted) {
 
 fn plan_for_walking() -> Plan {
   Plan {
-    middle: @middle,
+    middle: visit.middle_shown,
     standing: visit.spot,
     eye: visit.eye,
     blossoming: quest.current.trees,
@@ -46,7 +43,7 @@ fn plan_for_walking() -> Plan {
 
 fn plan_for_planting(planted: Planting) -> Plan {
   Plan {
-    middle: planner.plot_middle(planted.start),
+    middle: map_middle(planted.start),
     standing: planted.start,
     eye: Camera { spot: planted.start, heading: visit.eye.heading, zoom: visit.eye.zoom },
     blossoming: planted.trees,

@@ -1,5 +1,5 @@
 // Where the visitor picks trees for a challenge of her own, and reads the verdict on them.
-import ../rules/planner
+import ../rules/challenge { letters }
 import ../rules/planting { Planting }
 import ../rules/verdict { Verdict }
 import ../state/nursery
@@ -52,7 +52,7 @@ fn cancel() {
 fn marked_letters(planted: Planting) -> Text {
   var marked = List<Text>()
   for i, tree in planted.trees {
-    if nursery.culprits.has(tree) { marked.push(planner.letters[i]) }
+    if nursery.culprits.has(tree) { marked.push(letters[i]) }
   }
 
   last = marked.pop() else ""

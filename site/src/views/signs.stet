@@ -3,7 +3,7 @@ import ../motion/camera { Place }
 import ../paint/frame { Frame }
 import ../paint/trees
 import ../rules/avenue { Avenue }
-import ../rules/planner
+import ../rules/challenge { letters }
 import ../rules/sight
 import ../state/notebook
 import ../state/quest
@@ -49,7 +49,7 @@ fn blossom_signs() -> List<Sign> {
   for i, tree in quest.pink_trees {
     (east, north) = (tree.east - visit.spot.east, tree.north - visit.spot.north)
     place = visit.eye.place_of(east, north) else continue
-    letter = planner.letters[i]
+    letter = letters[i]
     is_visible = sight.is_visible(visit.spot, tree)
     signs.push(Sign {
       label: "Face tree {letter}",

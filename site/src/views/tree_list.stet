@@ -1,12 +1,12 @@
 // How each pink tree looks from a spot. Pressing one turns the visitor to face it.
-import ../rules/planner
+import ../rules/challenge { letters }
 import ../rules/sight { Spot }
 import ../state/visit
 
 pub view TreeList(from: Spot, trees: [Spot]) {
   <ul>
     for i, tree in trees key i {
-      <TreeRow letter={planner.letters[i]} from={from} tree={tree}/>
+      <TreeRow letter={letters[i]} from={from} tree={tree}/>
     }
   </ul>
 }
