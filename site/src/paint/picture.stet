@@ -9,11 +9,11 @@ import ./sprites { Sprites }
 import ./trees
 
 // Everything that the scene depends on. It's painted again only when this changes.
-pub data Picture { frame: Frame, camera: Camera, blossoming: List<Spot> }
+pub data Picture { frame: Frame, camera: Camera, pink_trees: List<Spot> }
 
 pub fn Picture.paint(self, pen: CanvasRenderingContext2D, sprites: Sprites) {
   openings = @camera.openings(@frame.spread())
-  standing = trees.in_view(@camera, @frame.spread(), @blossoming)
+  standing = trees.in_view(@camera, @frame.spread(), @pink_trees)
   distant = standing.partition_point(tree => tree.place.depth > open_depth)
 
   land.paint(pen, @frame)

@@ -18,7 +18,7 @@ const carpet_depth = 13.0
 pub data Standing { place: Place, bloom: Bloom, shape: Int, opacity: F64 }
 
 // The trees to paint, from the farthest to the nearest.
-pub fn in_view(camera: Camera, spread: F64, blossoming: [Spot]) -> List<Standing> {
+pub fn in_view(camera: Camera, spread: F64, pink_trees: [Spot]) -> List<Standing> {
   // Hidden trees come out as soon as her eye leaves the spot.
   drift = camera.drift_east.hypot(camera.drift_north) * camera.zoom.sqrt()
   revealed = min(drift / 0.12, 1.0)
@@ -32,7 +32,7 @@ pub fn in_view(camera: Camera, spread: F64, blossoming: [Spot]) -> List<Standing
     if opacity == 0.0 or place_in_line(camera, seen) > longest_line { continue }
     trees.push(Standing {
       place: held_back(seen.place, camera.zoom),
-      bloom: if blossoming.has(spot) { :pink } else { :white },
+      bloom: if pink_trees.has(spot) { :pink } else { :white },
       shape: (spot.east * 7919 + spot.north * 4603).floor_mod(1009),
       opacity,
     })

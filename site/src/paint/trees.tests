@@ -18,10 +18,10 @@ test "no painted tree is exactly behind another" (spot: Spot, turn: u8, doubling
   for i in 1..sides.size { expect sides[i] - sides[i - 1] > 1e-5 }
 }
 
-test "a blossoming tree is pink, and isn't painted while it's hidden" {
+test "a challenge's tree is pink, and isn't painted while it's hidden" {
   camera = Camera { spot: Spot { east: 10, north: 10 } }
-  blossoming = [Spot { east: 12, north: 15 }, Spot { east: 8, north: 14 }]
-  pink = in_view(camera, 0.7, blossoming).filter(tree => tree.bloom == :pink)
+  pink_trees = [Spot { east: 12, north: 15 }, Spot { east: 8, north: 14 }]
+  pink = in_view(camera, 0.7, pink_trees).filter(tree => tree.bloom == :pink)
   expect pink.map(tree => tree.place) == [Place { side: 0.4, depth: 5.0 }]
 }
 

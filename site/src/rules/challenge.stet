@@ -1,4 +1,4 @@
-// A challenge: find a spot from which several blossoming trees are all visible.
+// A challenge: find a spot from which several pink trees are all visible.
 import ./factors { divides_both }
 import ./sight { Spot, is_visible }
 

@@ -22,7 +22,7 @@ test "four trees in a square are never set" (searched: List<Spot>) {
   expect Challenge.set(gate, spots([(3, 3), (3, 4), (4, 3), (4, 4)]), searched) is none
 }
 
-test "standing on a blossoming tree's own spot doesn't count as seeing it" {
+test "standing on a pink tree's own spot doesn't count as seeing it" {
   expect not sees_all(gate, spots([(0, 0), (0, 1), (1, 0)]))
 }
 

@@ -58,8 +58,8 @@ pub fn is_visible(from: Spot, tree: Spot) -> Bool {
   are_coprime(tree.east - from.east, tree.north - from.north)
 }
 
-// What the list of blossoming trees says about one of them.
-pub fn verdict(from: Spot, tree: Spot) -> Text {
+// What the list of pink trees says about one of them.
+pub fn visibility_in_words(from: Spot, tree: Spot) -> Text {
   claim (result == "Visible") == is_visible(from, tree)
   claim if tree != from and not is_visible(from, tree) {
     result == "Hidden: factor of {shared_factor(from, tree)}"

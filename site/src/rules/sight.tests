@@ -7,10 +7,10 @@ expect not is_visible(gate, spot(-2, 0))
 expect not is_visible(gate, gate)
 expect is_visible(spot(1, 0), spot(4, 10))
 
-expect verdict(spot(1, 1), spot(3, 6)) == "Visible"
-expect verdict(spot(1, 1), spot(-11, 19)) == "Hidden: factor of 6"
-expect verdict(spot(1, 1), spot(1, -1)) == "Hidden: factor of 2"
-expect verdict(spot(1, 1), spot(1, 1)) == "You're in its place"
+expect visibility_in_words(spot(1, 1), spot(3, 6)) == "Visible"
+expect visibility_in_words(spot(1, 1), spot(-11, 19)) == "Hidden: factor of 6"
+expect visibility_in_words(spot(1, 1), spot(1, -1)) == "Hidden: factor of 2"
+expect visibility_in_words(spot(1, 1), spot(1, 1)) == "You're in its place"
 
 expect blocker(spot(1, 1), spot(-5, 10)) == spot(-1, 4)
 expect blocker(gate, spot(2, 5)) is none

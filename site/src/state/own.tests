@@ -18,8 +18,7 @@ test "she's shown the nearest answer, and ends facing the last tree" {
   expect not tab.screen().contains("beyond")
   tab.click("Show me")
   rest()
-  expect text_of(tab, "#position") == "1 west, 1 south"
-    and text_of(tab, ".sign-blossom").contains("C")
+  expect text_of(tab, "#position") == "1 west, 1 south" and text_of(tab, ".sign-pink").contains("C")
   expect text_of(tab, "#avenue") == "2/3" and charted(tab) == "2/3"
   reload_map(tab)
   rest()

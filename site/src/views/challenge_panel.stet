@@ -1,4 +1,4 @@
-// The challenge: what it asks, the map, and how each blossoming tree looks from where she stands.
+// The challenge: what it asks, the map, and how each pink tree looks from where she stands.
 import ../rules/advice
 import ../rules/sight
 import ../state/ending

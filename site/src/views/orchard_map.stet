@@ -3,7 +3,7 @@ import browser
 import icons { Icon }
 import ../motion/camera { Camera }
 import ../paint/frame { Frame }
-import ../paint/plan { Plan }
+import ../paint/map_picture { MapPicture }
 import ../paint/surface
 import ../rules/map { map_middle, map_reach, square }
 import ../rules/planting { Planting }
@@ -26,27 +26,27 @@ var last_press: Press? = none
 live ruled_out = square(visit.middle_shown, map_reach).filter(spot => quest.is_ruled_out(spot))
 
 live shown = if nursery.draft is some(planted) {
-  plan_for_planting(planted)
+  picture_for_planting(planted)
 } else {
-  plan_for_walking()
+  picture_for_walking()
 }
 
-fn plan_for_walking() -> Plan {
-  Plan {
+fn picture_for_walking() -> MapPicture {
+  MapPicture {
     middle: visit.middle_shown,
     standing: visit.spot,
     eye: visit.eye,
-    blossoming: quest.current.trees,
+    pink_trees: quest.current.trees,
     ruled_out: @ruled_out,
   }
 }
 
-fn plan_for_planting(planted: Planting) -> Plan {
-  Plan {
+fn picture_for_planting(planted: Planting) -> MapPicture {
+  MapPicture {
     middle: map_middle(planted.start),
     standing: planted.start,
     eye: Camera { spot: planted.start, heading: visit.eye.heading, zoom: visit.eye.zoom },
-    blossoming: planted.trees,
+    pink_trees: planted.trees,
     cursor: nursery.cursor,
     marked: nursery.culprits,
   }

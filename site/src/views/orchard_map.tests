@@ -62,7 +62,7 @@ test "an arrow that changes the tab doesn't turn her too" {
   expect tab.is_visible("No avenues yet") and text_of(tab, "#bearing") == "7°"
 }
 
-test "a blossoming tree is filled with pink only while it's visible" {
+test "a challenge's tree is filled with pink only while it's visible" {
   tab = open_map()
   expect map_color(tab, -3, 3, nudge: 8.0).r < 80 and map_color(tab, 4, 7, nudge: 8.0).r > 180
   pick_on_map(tab, -2, 1)

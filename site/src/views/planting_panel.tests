@@ -10,7 +10,7 @@ fn verdict_on(tab: BrowserTab) -> Text { text_of(tab, "#verdict") }
 
 test "each change gets a verdict, and four trees of different kinds are marked" {
   tab = open_planting()
-  expect tab.count(css("li")) == 0 and text_of(tab, ".sign-blossom") == ""
+  expect tab.count(css("li")) == 0 and text_of(tab, ".sign-pink") == ""
   plant(tab, [(0, 2), (1, 2)])
   expect verdict_on(tab).starts_with("Too few trees") and tab.is_disabled("Set it")
   plant(tab, [(0, 3)])
@@ -62,7 +62,7 @@ test "her trees are pink on the map and in the orchard, until she picks them aga
   crown = (x_of(tab, 0.32), 290.0)
   plant(tab, [(1, 2), (0, 2)])
   pink = tab.color_at(orchard, crown.0, crown.1)
-  expect pink.r > pink.g + 60 and text_of(tab, ".sign-blossom") == "B"
+  expect pink.r > pink.g + 60 and text_of(tab, ".sign-pink") == "B"
   expect map_color(tab, 0, 2, nudge: 8.0).r > 180 and map_color(tab, 0, 2, nudge: 8.0).g < 80
 
   plant(tab, [(1, 2), (0, 2)])

@@ -19,7 +19,7 @@ var flick = gestures.Flick.new()
 // A drag may begin on a sign, but a tap there is the sign's own.
 var began_on_a_sign = false
 
-live scenery = Picture { frame: @size, camera: visit.eye, blossoming: quest.pink_trees }
+live scenery = Picture { frame: @size, camera: visit.eye, pink_trees: quest.pink_trees }
 
 // How often the browser has wiped the scene or a sprite, as it does when it resets its graphics.
 var wipes = 0

@@ -18,5 +18,5 @@
 .sign:hover { scale: 1.12 }
 .sign-uncharted { background: rgb(30 65 55 / 0.6); box-shadow: none; color: white }
 .sign[aria-current="true"], .sign-offsets { background: var(--bark); color: white }
-.sign-blossom { background: #c2356f; color: white; box-shadow: 0 0 0 1.5px white }
-.sign-hidden_blossom { background: #ffdce8; color: #8d1f4c }
+.sign-pink { background: #c2356f; color: white; box-shadow: 0 0 0 1.5px white }
+.sign-hidden_pink { background: #ffdce8; color: #8d1f4c }

@@ -11,7 +11,7 @@ import ../state/visit
 
 const sign_height = 22.0
 
-type Kind = charted | uncharted | offsets | blossom | hidden_blossom
+type Kind = charted | uncharted | offsets | pink | hidden_pink
 
 data Sign { key label: Text, text: Text, kind: Kind, way: Avenue, place: Place, lowered: F64 = 0.0 }
 
@@ -44,7 +44,7 @@ fn line_signs(way: Avenue) -> List<Sign> {
 }
 
 // One for each of the challenge's trees that's ahead of her, with the visible ones first.
-fn blossom_signs() -> List<Sign> {
+fn pink_signs() -> List<Sign> {
   var signs = List<Sign>()
   for i, tree in quest.pink_trees {
     (east, north) = (tree.east - visit.spot.east, tree.north - visit.spot.north)
@@ -54,19 +54,19 @@ fn blossom_signs() -> List<Sign> {
     signs.push(Sign {
       label: "Face tree {letter}",
       text: if is_visible { letter } else { "{letter} is behind" },
-      kind: if is_visible { :blossom } else { :hidden_blossom },
+      kind: if is_visible { :pink } else { :hidden_pink },
       way: Avenue.toward(east, north),
       place,
     })
   }
 
-  signs.sorted_by(sign => sign.kind == :hidden_blossom)
+  signs.sorted_by(sign => sign.kind == :hidden_pink)
 }
 
 fn wanted_signs(spread: F64) -> List<Sign> {
   if not visit.has_arrived { return [] }
   if visit.is_leaning and visit.faced is some(way) { return line_signs(way) }
-  blossom_signs() + avenue_signs(spread)
+  pink_signs() + avenue_signs(spread)
 }
 
 fn Sign.x(self, frame: Frame) -> F64 { frame.x(@place.side) }
@@ -81,12 +81,12 @@ fn Sign.covers(self, other: Sign, frame: Frame) -> Bool {
     and (@y(frame) - other.y(frame)).abs() < sign_height - 2.0
 }
 
-// Where two signs would overlap, the later one is left out. But a blossoming tree's is moved down.
+// Where two signs would overlap, the later one is left out. But a pink tree's is moved down.
 fn spaced_out(signs: [Sign], frame: Frame) -> List<Sign> {
   var kept = List<Sign>()
   for wanted in signs.filter(sign => sign.place.side.abs() <= frame.spread()) {
     var sign = wanted
-    while sign.kind is :blossom | :hidden_blossom and kept.any(other => other.covers(sign, frame)) {
+    while sign.kind is :pink | :hidden_pink and kept.any(other => other.covers(sign, frame)) {
       sign.lowered += sign_height
     }
 

@@ -28,25 +28,24 @@ test "a tap on a tree turns her to its avenue" {
   expect text_of(tab, "#avenue") == "1/2"
 }
 
-test "a blossoming tree's sign says whether it's behind another" {
+test "a pink tree's sign says whether it's behind another" {
   tab = open_orchard()
   close_first_challenge(tab)
   drag_round(tab, -0.45)
-  expect text_of(tab, ".sign-hidden_blossom") == "A is behind"
-    and text_of(tab, ".sign-blossom") == ""
+  expect text_of(tab, ".sign-hidden_pink") == "A is behind" and text_of(tab, ".sign-pink") == ""
   tab.press("a")
   rest()
-  expect text_of(tab, ".sign-hidden_blossom") == "" and text_of(tab, ".sign-blossom") == "A"
+  expect text_of(tab, ".sign-hidden_pink") == "" and text_of(tab, ".sign-pink") == "A"
   tab.click("Face tree A")
   rest()
   expect text_of(tab, "#avenue") == "2/3"
 }
 
-test "blossoming trees that are almost in line each keep their sign" {
+test "pink trees that are almost in line each keep their sign" {
   tab = open_orchard()
   tab.store(:local, "challenge", `{"number":6}`)
-  expect text_of(tab, ".sign-blossom") == "C | B | D | G | E | H"
-  expect text_of(tab, ".sign-hidden_blossom") == "A is behind"
+  expect text_of(tab, ".sign-pink") == "C | B | D | G | E | H"
+  expect text_of(tab, ".sign-hidden_pink") == "A is behind"
   expect not tab.bounding_box("Face tree G").overlaps(tab.bounding_box("Face tree E"))
 
   // C is 1 west and 3 north, and this is in its crown.

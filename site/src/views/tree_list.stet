@@ -22,7 +22,7 @@ view TreeRow(letter: Str, from: Spot, tree: Spot) {
       <b>{letter}</b>
       <span>
         {from.directions_to(tree)}
-        <small>{sight.verdict(from, tree)}</small>
+        <small>{sight.visibility_in_words(from, tree)}</small>
       </span>
     </button>
   </li>

@@ -1,4 +1,4 @@
-// The orchard from above, with north at the top.
+// The map, which is the orchard from above, with north at the top.
 import browser
 import math { pi, tau }
 import ../motion/camera { Camera }
@@ -16,11 +16,11 @@ const bark = "#4b3435"
 const dusk = "rgb(22 45 38 / 0.62)"
 const gold = "#ffd75e"
 
-pub data Plan {
+pub data MapPicture {
   middle: Spot,
   standing: Spot,
   eye: Camera,
-  blossoming: List<Spot>,
+  pink_trees: List<Spot>,
   ruled_out: List<Spot> = [],
   // Only while she plants is there a cursor. Then every tree is plain pink or white.
   cursor: Spot? = none,
@@ -28,18 +28,18 @@ pub data Plan {
 }
 
 // The spot at a point that's given as shares of the map's width and height.
-pub fn Plan.spot_at(self, x: F64, y: F64) -> Spot? { @middle.moved(row_at(x), -row_at(y)) }
+pub fn MapPicture.spot_at(self, x: F64, y: F64) -> Spot? { @middle.moved(row_at(x), -row_at(y)) }
 
 fn row_at(share: F64) -> Int {
   ((share - 0.5) * rows_shown).round().to_int_clamped(-map_reach, map_reach)
 }
 
 // The pen counts in rows from the middle of the map.
-fn Plan.point(self, spot: Spot) -> (F64, F64) {
+fn MapPicture.point(self, spot: Spot) -> (F64, F64) {
   (F64(spot.east - @middle.east), F64(@middle.north - spot.north))
 }
 
-pub fn Plan.paint(self, pen: CanvasRenderingContext2D, width: F64) {
+pub fn MapPicture.paint(self, pen: CanvasRenderingContext2D, width: F64) {
   pen.fill_style = grass
   pen.fill_rect(0, 0, width + 1.0, width + 1.0)
   pen.translate(width / 2.0, width / 2.0)
@@ -56,20 +56,20 @@ pub fn Plan.paint(self, pen: CanvasRenderingContext2D, width: F64) {
   if @cursor is some(spot) {
     outline(pen, @point(spot))
   } else {
-    for tree in @blossoming { @paint_sight_line(pen, tree) }
+    for tree in @pink_trees { @paint_sight_line(pen, tree) }
   }
 
-  for i, tree in @blossoming { @paint_blossom(pen, tree, letters[i]) }
+  for i, tree in @pink_trees { @paint_pink_tree(pen, tree, letters[i]) }
   dot(pen, @eye_point(), 0.38, bark)
   dot(pen, @eye_point(), 0.29, gold)
 }
 
-fn Plan.is_lit(self, tree: Spot) -> Bool {
+fn MapPicture.is_lit(self, tree: Spot) -> Bool {
   @cursor is not none or sight.is_visible(@standing, tree)
 }
 
 // The line is broken beyond a tree that's in the way.
-fn Plan.paint_sight_line(self, pen: CanvasRenderingContext2D, tree: Spot) {
+fn MapPicture.paint_sight_line(self, pen: CanvasRenderingContext2D, tree: Spot) {
   front =
     sight.blocker(@standing, tree) else return line(pen, @point(@standing), @point(tree), gold, [])
   line(pen, @point(@standing), @point(front), pale_pink, [])
@@ -78,7 +78,7 @@ fn Plan.paint_sight_line(self, pen: CanvasRenderingContext2D, tree: Spot) {
   dot(pen, @point(front), 0.17, white)
 }
 
-fn Plan.paint_blossom(self, pen: CanvasRenderingContext2D, tree: Spot, letter: Str) {
+fn MapPicture.paint_pink_tree(self, pen: CanvasRenderingContext2D, tree: Spot, letter: Str) {
   (x, y) = @point(tree)
   dot(pen, (x, y), 0.45, if @is_lit(tree) { white } else { pale_pink })
   dot(pen, (x, y), 0.39, if @is_lit(tree) { pink } else { shade })
@@ -94,12 +94,12 @@ fn Plan.paint_blossom(self, pen: CanvasRenderingContext2D, tree: Spot, letter: S
   pen.restore()
 }
 
-fn Plan.eye_point(self) -> (F64, F64) {
+fn MapPicture.eye_point(self) -> (F64, F64) {
   (x, y) = @point(@eye.spot)
   (x + @eye.drift_east, y - @eye.drift_north)
 }
 
-fn Plan.paint_beam(self, pen: CanvasRenderingContext2D) {
+fn MapPicture.paint_beam(self, pen: CanvasRenderingContext2D) {
   (x, y) = @eye_point()
   beam = pen.create_radial_gradient(x, y, 0, x, y, 7)
   beam.add_color_stop(0, "rgb(255 226 130 / 0.5)")
