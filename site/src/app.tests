@@ -1,8 +1,9 @@
 import test_tabs { BrowserTab, css, wait }
 import ./helpers {
-  charted, drag_round, far_link, open_map, open_orchard, open_window, orchard, plant, rest, text_of,
-  x_of,
+  charted, drag_round, open_map, open_orchard, orchard, plant, rest, text_of, visit_link,
+  window_for, x_of,
 }
+import ./rules/samples { far_trees, three_trees }
 
 with test_tabs
 
@@ -178,7 +179,7 @@ test "at 390 by 800, the map's key explains the ring on one line, on the first s
 
 test "on a touch screen of 390 by 800, the words, the map and its key are on the first screen" {
   set_time_limit(120s)
-  tab = open_window(:finger, 390, 800, address: far_link)
+  tab = visit_link(far_trees, tab: window_for(:finger, 390, 800))
   for hints in 0..=5 {
     if hints > 0 { tab.tap("Hint") }
     tab.scroll_by(css("aside"), 0.0, -2000.0)
@@ -244,9 +245,7 @@ test "random use never breaks the page" {
 
 test "random use never breaks the page while she plays or plants her own" {
   set_time_limit(3m)
-  tab = open_orchard()
-  tab.visit("/?trees=0,2,0,3,1,2")
-  tab.set_frame_rate(4)
+  tab = visit_link(three_trees)
   if each(false, true) { tab.click("Plant your own") }
   tab.run_random_steps(40)
 }

@@ -1,35 +1,55 @@
 import json
-import test_tabs { BrowserTab, TestColor, css, open_blank_tab, open_tab, wait }
+import test_tabs { BrowserTab, TestColor, css, open_blank_tab, wait }
+import ./rules/samples { as_link_text }
 
 pub const orchard = css("#orchard")
 
-// Few frames make the tests quick.
-pub fn open_orchard() -> BrowserTab {
-  tab = open_tab("/")
+pub fn open_orchard() -> BrowserTab { load("/", none) }
+
+// This and `visit_link` use a new tab, unless they're given one.
+pub fn open_map(tab: BrowserTab? = none) -> BrowserTab {
+  opened = load("/", tab)
+  opened.click("Map and challenge")
+  opened
+}
+
+pub fn visit_link(trees: [(Int, Int)], tab: BrowserTab? = none) -> ignorable BrowserTab {
+  load("/?trees={as_link_text(trees)}", tab)
+}
+
+fn load(address: Str, given: BrowserTab?) -> BrowserTab {
+  tab = given else open_blank_tab()
+  tab.visit(address)
+
+  // Few frames make the tests quick.
   tab.set_frame_rate(4)
   tab
 }
 
-// Its answers are all beyond the map.
-pub const far_link = "/?trees=-6,-1,-5,10,-4,7,-4,9,6,-2,6,0"
-
 pub type Pointer = mouse | finger
 
-// Opens the map in a window that's used with this pointer alone.
-pub fn open_window(pointer: Pointer, width: Int, height: Int, address: Str = "/") -> BrowserTab {
+// A blank tab to open the page in, whose window is used with this pointer alone.
+pub fn window_for(pointer: Pointer, width: Int, height: Int) -> BrowserTab {
   tab = open_blank_tab()
   if pointer == :finger { tab.add_touch_screen() }
   tab.resize(width, height)
-  tab.visit(address)
-  tab.set_frame_rate(4)
-  if address == "/" { tab.click("Map and challenge") }
   tab
 }
 
 // Waits for any turn or walk to end.
 pub fn rest() { wait(5s) }
 
+pub fn click_and_rest(tab: BrowserTab, buttons: [Str]) {
+  for button in buttons {
+    tab.click(button)
+    rest()
+  }
+}
+
 pub fn text_of(tab: BrowserTab, selector: Str) -> Text { tab.texts(css(selector)).join(" | ") }
+
+// Where she is, which challenge she's on, and how she's doing.
+pub fn state_of(tab: BrowserTab) -> Text { text_of(tab, "#position, h2, #solved, #in-sight") }
 
 // The names on the saved chart, in the order that they were found.
 pub fn charted(tab: BrowserTab) -> Text {
@@ -58,12 +78,6 @@ pub fn drag_round(tab: BrowserTab, angle: F64) {
 // With the first challenge over, stopping on one of its answers doesn't turn her.
 pub fn close_first_challenge(tab: BrowserTab) {
   tab.store(:local, "challenge", `{"outcome":"shown"}`)
-}
-
-pub fn open_map() -> BrowserTab {
-  tab = open_orchard()
-  tab.click("Map and challenge")
-  tab
 }
 
 // The map is 13 rows square, and a challenge starts in the middle of its third row from the bottom.
@@ -115,9 +129,6 @@ pub fn open_planting() -> BrowserTab {
   tab.click("Plant your own")
   tab
 }
-
-// This has 18 answers on the map, and the nearest is 1 west and 1 south.
-pub const three_trees = [(0, 2), (1, 2), (0, 3)]
 
 pub fn set_own(tab: BrowserTab, trees: [(Int, Int)]) {
   tab.click("Plant your own")

@@ -1,6 +1,7 @@
+import ./samples { spot }
 import ./sight { gate }
 
-fn spots(pairs: [(Int, Int)]) -> List<Spot> { pairs.map(((east, north)) => Spot { east, north }) }
+fn spots(pairs: [(Int, Int)]) -> List<Spot> { pairs.map(((east, north)) => spot(east, north)) }
 
 const row = spots([(0, 2), (2, 2), (4, 2)])
 

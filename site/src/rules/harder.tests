@@ -1,6 +1,6 @@
 import random
 import ./pattern
-import ./planting { planted_at_gate, spot }
+import ./samples { far_trees, planted_at_gate, spot }
 import ./sight { gate }
 
 fn set_at_gate(pairs: [(Int, Int)]) -> Challenge {
@@ -23,7 +23,7 @@ expect added([(0, 3), (1, 3), (3, 3)], 0, 2) == spot(-2, 2)
 expect added([(0, 2), (0, 3), (1, 2)], -1, -1) == spot(-4, -1)
 
 // She's beyond the map, and so are all the answers that are left.
-expect added([(-6, -1), (-5, 10), (-4, 7), (-4, 9), (6, -2), (6, 0)], -7, -1) == spot(-4, -1)
+expect added(far_trees, -7, -1) == spot(-4, -1)
 
 // She's on the map's only answer, and 16 nearer trees would spoil every spot by 2 or by 3.
 const eleven = [
@@ -57,7 +57,8 @@ test "a numbered challenge takes one more, unless it starts within 100 rows of t
   expect add_tree(cramped, cramped.answer) is none
 }
 
-// The ticket's words, by trying tree after tree. The start is at (0, 0).
+// The nearest hidden tree that leaves an answer, with ties going south and then west. It's found by
+// trying tree after tree, with the start at (0, 0).
 fn plain_choice(trees: [(Int, Int)], x: Int, y: Int) -> (Int, Int)? {
   for steps in 1..=100 {
     for north in -2..=10 {

@@ -1,4 +1,4 @@
-import ./planting { spot }
+import ./samples { spot }
 import ./sight { gate }
 
 test "the map follows her just as far as she has gone past its edge, on any side" {

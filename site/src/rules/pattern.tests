@@ -1,5 +1,5 @@
 import random
-import ./planting { spot }
+import ./samples { as_link_text, far_trees, spot }
 import ./sight { gate }
 
 fn outcome(text: Str) -> Text {
@@ -7,21 +7,22 @@ fn outcome(text: Str) -> Text {
 }
 
 test outcome {
-  "1,2,0,3,0,2"                    => "0,2,0,3,1,2"
-  "6,0,6,-2,-4,9,-4,7,-5,10,-6,-1" => "-6,-1,-5,10,-4,7,-4,9,6,-2,6,0"
-  "0,2,0,3,1,2,1,3"                => "No spot anywhere sees them all: some tree's offsets always share a factor of 2."
-  "0,1,1,1,1,2"                    => "The start already sees them all."
-  "0,2,0,3"                        => "Too few trees: a challenge needs at least three."
-  "0,2,0,3,1"                      => "It ends with half a pair of numbers."
-  "0,2,0,3,1,2,0,2"                => "It lists a tree twice."
-  "0,2,0,3,7,2"                    => "A pink tree can't stand off the map."
-  "0,2,0,3,1,9223372036854775807"  => "A pink tree can't stand off the map."
-  "0,0,0,3,1,2"                    => "A pink tree can't stand on the start."
-  "almond"                         => "Its trees aren't a list of row numbers."
-  "0,2,0,3,1,2.5"                  => "Its trees aren't a list of row numbers."
-  "0,2,0,3,1,2,"                   => "Its trees aren't a list of row numbers."
-  ""                               => "Its trees aren't a list of row numbers."
+  "1,2,0,3,0,2"                   => "0,2,0,3,1,2"
+  "0,2,0,3,1,2,1,3"               => "No spot anywhere sees them all: some tree's offsets always share a factor of 2."
+  "0,1,1,1,1,2"                   => "The start already sees them all."
+  "0,2,0,3"                       => "Too few trees: a challenge needs at least three."
+  "0,2,0,3,1"                     => "It ends with half a pair of numbers."
+  "0,2,0,3,1,2,0,2"               => "It lists a tree twice."
+  "0,2,0,3,7,2"                   => "A pink tree can't stand off the map."
+  "0,2,0,3,1,9223372036854775807" => "A pink tree can't stand off the map."
+  "0,0,0,3,1,2"                   => "A pink tree can't stand on the start."
+  "almond"                        => "Its trees aren't a list of row numbers."
+  "0,2,0,3,1,2.5"                 => "Its trees aren't a list of row numbers."
+  "0,2,0,3,1,2,"                  => "Its trees aren't a list of row numbers."
+  ""                              => "Its trees aren't a list of row numbers."
 }
+
+expect outcome(as_link_text(far_trees.reversed())) == as_link_text(far_trees)
 
 expect outcome(List.filled_by(13, i => "{i - 6},4").join(","))
   == "There can't be more than 12 pink trees."

@@ -1,10 +1,4 @@
-pub fn spot(east: Int, north: Int) -> Spot { Spot { east, north } }
-
-pub fn planted_at_gate(pairs: [(Int, Int)]) -> Planting {
-  var planted = Planting(gate)
-  for (east, north) in pairs { expect planted.toggle(spot(east, north)) is none }
-  planted
-}
+import ./samples { planted_at_gate, spot }
 
 test "trees are lettered west to east, then south to north, and a second pick turns one white" {
   expect planted_at_gate([(1, 2), (0, 3), (-1, 9), (4, 4), (0, -2), (4, 4)]).trees

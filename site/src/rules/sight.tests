@@ -1,4 +1,4 @@
-fn spot(east: Coordinate, north: Coordinate) -> Spot { Spot { east, north } }
+import ./samples { spot }
 
 expect is_visible(gate, spot(2, 5))
 expect is_visible(gate, spot(0, -1))

@@ -1,5 +1,5 @@
 import random
-import ./planting { planted_at_gate, spot }
+import ./samples { far_trees, planted_at_gate, spot }
 
 fn summary(verdict: Verdict) -> Text {
   match verdict {
@@ -15,7 +15,6 @@ fn summary(verdict: Verdict) -> Text {
 fn judged(pairs: [(Int, Int)]) -> Text { summary(judge(planted_at_gate(pairs))) }
 
 const nine = [(-2, 2), (-2, 4), (-2, 6), (0, 2), (0, 4), (0, 6), (2, 2), (2, 4), (2, 6)]
-const none_on_the_map = [(-6, -1), (-5, 10), (-4, 7), (-4, 9), (6, -2), (6, 0)]
 
 expect judged([]) == "too few" and judged([(0, 2), (1, 2)]) == "too few"
 expect judged([(0, 1), (1, 1), (1, 2)]) == "seen from the start"
@@ -23,14 +22,14 @@ expect judged([(0, 2), (1, 2), (0, 3)]) == "18 answers, 1 west, 1 south"
 expect judged([(0, 2), (1, 2), (0, 3), (1, 3)]) == "4 trees spoil it by 2"
 expect judged(nine) == "9 trees spoil it by 3"
 expect judged(nine[..8]) == "9 answers, 1 west, 0 north"
-expect judged(none_on_the_map) == "8 steps, 7 west, 1 south"
+expect judged(far_trees) == "8 steps, 7 west, 1 south"
 
 // A block of three by three has every kind for both factors.
 expect judged(List.filled_by(9, i => (i % 3, 2 + i / 3))) == "4 trees spoil it by 2"
 
 // No planting is known that needs 100 steps, so this searches less far.
 test "the search goes just as far as it says" {
-  planted = planted_at_gate(none_on_the_map)
+  planted = planted_at_gate(far_trees)
   expect judge(planted, most_steps: 8) is :beyond_the_map(8, _)
   expect judge(planted, most_steps: 7) is :not_found
 }
@@ -41,7 +40,7 @@ expect judged([
   (2, 0), (2, 1),
 ]) == "36 steps, 29 west, 7 south"
 
-// The ticket's list of verdicts, by trying spot after spot. The start is at (0, 0).
+// The first verdict that applies, found by trying spot after spot. The start is at (0, 0).
 fn plain_verdict(trees: [(Int, Int)]) -> Text {
   if trees.size < 3 { return "too few" }
   if plainly_sees(trees, 0, 0) { return "seen from the start" }

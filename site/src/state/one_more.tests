@@ -1,38 +1,22 @@
-import test_tabs { BrowserTab, becomes_true, css, open_tab }
-import ../helpers { map_green, open_map, pick_on_map, reload_map, rest, text_of }
+import test_tabs { BrowserTab, becomes_true, css }
+import ../helpers {
+  click_and_rest, map_green, open_map, pick_on_map, reload_map, rest, state_of, text_of, visit_link,
+}
+import ../rules/samples { three_trees }
 
 with test_tabs
-
-fn state_of(tab: BrowserTab) -> Text { text_of(tab, "#position, h2, #solved, #in-sight") }
-
-fn open_link(trees: Str) -> BrowserTab {
-  tab = open_tab("/?trees={trees}")
-  tab.set_frame_rate(4)
-  tab
-}
 
 fn linked_trees(tab: BrowserTab) -> Text {
   tab.click("Copy link")
   (tab.copied() else "").cut_text("?trees=").1 else ""
 }
 
-fn step(tab: BrowserTab, key: Str) {
-  tab.press(key)
-  rest()
-}
-
-fn click_and_rest(tab: BrowserTab, buttons: [Str]) {
-  for button in buttons {
-    tab.click(button)
-    rest()
-  }
-}
-
 test "one more tree spoils her spot, lasts through a reload, and leaves challenge 1 solved once" {
   set_time_limit(120s)
   tab = open_map()
   expect not tab.is_visible("One more tree")
-  step(tab, "d")
+  tab.press("d")
+  rest()
   click_and_rest(tab, ["One more tree"])
   expect state_of(tab) == "1 east, 0 north | Your challenge | 1 solved | 3 of 4 visible"
   expect text_of(tab, "#task")
@@ -76,7 +60,7 @@ test "the new tree stays within the limits" {
 }
 
 test "it passes over the start, and the trees are lettered afresh" {
-  tab = open_link("0,3,1,3,3,3")
+  tab = visit_link([(0, 3), (1, 3), (3, 3)])
   pick_on_map(tab, 0, 2)
   tab.click("One more tree")
   expect linked_trees(tab) == "-2,2,0,3,1,3,3,3"
@@ -84,7 +68,7 @@ test "it passes over the start, and the trees are lettered afresh" {
 }
 
 test "she can ask again and again" {
-  tab = open_link("0,2,2,2,4,2")
+  tab = visit_link([(0, 2), (2, 2), (4, 2)])
   click_and_rest(tab, ["Show me", "One more tree"])
   expect text_of(tab, "#position") == "1 west, 0 north" and linked_trees(tab) == "-1,-2,0,2,2,2,4,2"
   click_and_rest(tab, ["Show me", "One more tree"])
@@ -96,8 +80,10 @@ test "she can ask again and again" {
 
 test "it's offered only while she stands on an answer" {
   tab = open_map()
-  step(tab, "d")
-  step(tab, "a")
+  tab.press("d")
+  rest()
+  tab.press("a")
+  rest()
   expect not tab.is_visible("One more tree")
   tab.press("d")
   expect not tab.is_visible("One more tree")
@@ -106,7 +92,10 @@ test "it's offered only while she stands on an answer" {
 }
 
 test "it isn't offered with 12 trees" {
-  tab = open_link("-6,5,-6,6,-5,10,-4,1,-2,0,-2,6,0,8,0,10,1,4,2,-1,2,4,2,6")
+  tab = visit_link([
+    (-6, 5), (-6, 6), (-5, 10), (-4, 1), (-2, 0), (-2, 6), (0, 8), (0, 10), (1, 4), (2, -1), (2, 4),
+    (2, 6),
+  ])
   click_and_rest(tab, ["Show me"])
   expect text_of(tab, "#in-sight") == "12 of 12 visible" and not tab.is_visible("One more tree")
 }
@@ -124,7 +113,7 @@ test "it isn't offered if the start is within 100 rows of the orchard's edge" {
 }
 
 test "a tree that would leave no answer is passed over, so the challenge comes back after a reload" {
-  tab = open_link("0,2,0,3,1,2")
+  tab = visit_link(three_trees)
   click_and_rest(tab, ["Show me", "One more tree"])
   reload_map(tab)
   expect state_of(tab) == "1 west, 1 south | Your challenge | 0 solved | 3 of 4 visible"
@@ -142,9 +131,9 @@ test "asking ends her turn past the pink trees" {
 test "a double click adds one tree, and presses nothing that takes the button's place" {
   set_time_limit(120s)
   tab = open_map()
-  if each(false, true) { tab.visit("/?trees=-3,3,4,7,5,7") }
-  tab.set_frame_rate(4)
-  step(tab, "d")
+  if each(false, true) { visit_link([(-3, 3), (4, 7), (5, 7)], tab: tab) }
+  tab.press("d")
+  rest()
   width = tab.bounding_box("One more tree").width
   tab.point_at("One more tree", each(0.1, 0.9) * width, 10.0)
   tab.double_click("One more tree")
@@ -176,7 +165,8 @@ test "two tabs on two answers get the same harder challenge, and count the first
 
 test "a tab that slept through another's progress doesn't save over it by asking" {
   tab = open_map()
-  step(tab, "d")
+  tab.press("d")
+  rest()
   tab.store(:local, "challenge", `{"number":6,"solved_before":5}`, is_heard: false)
   click_and_rest(tab, ["One more tree"])
   reload_map(tab)
@@ -186,7 +176,8 @@ test "a tab that slept through another's progress doesn't save over it by asking
 test "she can have one more tree when the browser won't save anything" {
   tab = open_map()
   tab.set_storage_full(true)
-  step(tab, "d")
+  tab.press("d")
+  rest()
   click_and_rest(tab, ["One more tree"])
   expect state_of(tab) == "1 east, 0 north | Your challenge | 1 solved | 3 of 4 visible"
 }

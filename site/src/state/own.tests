@@ -1,15 +1,11 @@
-import test_tabs { BrowserTab, css, wait }
+import test_tabs { wait }
 import ../helpers {
-  charted, open_map, open_planting, pick_on_map, plant, reload_map, rest, set_own, text_of,
-  three_trees,
+  charted, open_map, open_planting, pick_on_map, plant, reload_map, rest, set_own, state_of,
+  text_of,
 }
+import ../rules/samples { eight_trees, far_trees, three_trees }
 
 with test_tabs
-
-// From the gate, 1 west answers both these and the first numbered challenge.
-const eight_trees = [(-2, 2), (-2, 4), (-2, 6), (0, 2), (0, 4), (0, 6), (2, 2), (2, 4)]
-
-fn state_of(tab: BrowserTab) -> Text { text_of(tab, "#position, h2, #solved, #in-sight") }
 
 test "she's shown the nearest answer, and ends facing the last tree" {
   tab = open_map()
@@ -48,7 +44,7 @@ test "solving her own leaves the numbered one open, even on a spot that answers 
 
 test "with no answer on the map, she's shown the nearest beyond it" {
   tab = open_planting()
-  plant(tab, [(-6, -1), (-5, 10), (-4, 7), (-4, 9), (6, -2), (6, 0)])
+  plant(tab, far_trees)
   expect text_of(tab, "#verdict")
     == "None on the map. The nearest answer is 8 steps from the start."
   tab.click("Set it")

@@ -1,5 +1,7 @@
 import test_tabs { wait }
-import ../helpers { close_first_challenge, drag_round, open_orchard, orchard, rest, text_of, x_of }
+import ../helpers {
+  click_and_rest, close_first_challenge, drag_round, open_orchard, orchard, rest, text_of, x_of,
+}
 
 with test_tabs
 
@@ -79,16 +81,13 @@ test "a narrow avenue stays open while she walks down it" {
 // A bud zooms until its avenue is 3 deep, so two steps back out leave it exactly 6 deep.
 test "the arrows come back to an avenue that's only just open" {
   tab = open_orchard()
-  for button in [
+  click_and_rest(tab, [
     "Find 3/8",
     "Zoom out",
     "Zoom out",
     "Next avenue to the right",
     "Next avenue to the left",
-  ] {
-    tab.click(button)
-    rest()
-  }
+  ])
 
   expect text_of(tab, ".caption strong") == "3 rows across for every 8 along"
 }

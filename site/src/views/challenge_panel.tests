@@ -2,9 +2,10 @@
 import random
 import test_tabs { BrowserTab, css, wait }
 import ../helpers {
-  far_link, map_color, map_green, open_map, open_window, pick_on_map, press_map, reload_map, rest,
-  text_of,
+  map_color, map_green, open_map, pick_on_map, press_map, reload_map, rest, text_of, visit_link,
+  window_for,
 }
+import ../rules/samples { far_trees, northern_trees }
 
 with test_tabs
 
@@ -39,8 +40,7 @@ test "any spot that sees every tree solves it, just once, and the next starts fr
   pick_on_map(tab, -1, 0)
   tab.double_click("Next challenge")
 
-  tab.reload()
-  tab.click("Map and challenge")
+  reload_map(tab)
   expect tab.is_visible("Challenge 2") and tab.count(css("li")) == 4 and tab.is_visible("Show me")
   expect text_of(tab, "#solved") == "1 solved" and text_of(tab, "#position") == "1 west, 0 north"
   expect tab.is_disabled("Back to start")
@@ -60,8 +60,7 @@ test "the next challenge turns her to face its trees" {
 test "a saved challenge comes back with the same trees, measured from its own start" {
   tab = open_map()
   tab.store(:local, "challenge", `{"number":13,"start":{"east":20,"north":-1},"solved_before":7}`)
-  tab.reload()
-  tab.click("Map and challenge")
+  reload_map(tab)
   expect tab.is_visible("Challenge 13") and text_of(tab, "#solved") == "7 solved"
   tab.click("Back to start")
   expect text_of(tab, "#position") == "20 east, 1 south"
@@ -226,10 +225,7 @@ test "five hints leave only the answers light, and a reload keeps the hints so f
   var light = List<(Int, Int)>()
   for count in [42, 28, 22, 20, 19] {
     tab.click("Hint")
-    if count == 22 {
-      tab.reload()
-      tab.click("Map and challenge")
-    }
+    if count == 22 { reload_map(tab) }
 
     light =
       greens(tab).filter((square, green) => green >= (unhinted.get(square) else 0) - 20).keys()
@@ -263,7 +259,7 @@ fn says_beyond(tab: BrowserTab) -> Bool {
 
 test "on a phone, she's told that the answers lie beyond the map, and gets to one by taps" {
   set_time_limit(120s)
-  tab = open_window(:finger, 390, 800, address: far_link)
+  tab = visit_link(far_trees, tab: window_for(:finger, 390, 800))
   expect says_beyond(tab) and text_of(tab, "#task").contains("arrow buttons")
   for _ in 0..5 {
     tab.tap("Hint")
@@ -279,7 +275,7 @@ test "on a phone, she's told that the answers lie beyond the map, and gets to on
 
 test "with only a mouse, she steps past each edge of the map" {
   set_time_limit(120s)
-  tab = open_window(:mouse, 1280, 720, address: far_link)
+  tab = visit_link(far_trees)
   (east, north, steps, position, is_answer) = each(
     (-6, -1, "west", "7 west, 1 south", true),
     (6, -2, "east south", "7 east, 3 south", true),
@@ -317,20 +313,19 @@ fn has_answer(pink: [(Int, Int)], east: Int, north: Int) -> Bool {
 }
 
 // The first has no answer on its map. The others lose theirs if the map moves a little.
-const sparse_patterns = [
-  "-6,-1,-5,10,-4,7,-4,9,6,-2,6,0",
-  "-5,3,-2,-1,-1,9,0,5,1,-2,1,9,3,3,5,4,5,8",
-  "-4,-2,-4,3,-1,8,0,6,2,1,4,-2,4,2,6,-1,6,10",
-  "-6,0,-2,-1,-2,0,-2,1,-1,10,0,10,4,4,6,5",
-  "-6,3,-6,10,-5,6,-2,1,-1,-2,0,-1,3,-2,4,5,5,-2",
+const sparse_patterns: List<List<(Int, Int)>> = [
+  far_trees,
+  northern_trees,
+  [(-4, -2), (-4, 3), (-1, 8), (0, 6), (2, 1), (4, -2), (4, 2), (6, -1), (6, 10)],
+  [(-6, 0), (-2, -1), (-2, 0), (-2, 1), (-1, 10), (0, 10), (4, 4), (6, 5)],
+  [(-6, 3), (-6, 10), (-5, 6), (-2, 1), (-1, -2), (0, -1), (3, -2), (4, 5), (5, -2)],
 ]
 
 test "wherever she wanders, with any hints, she's never sent to search a map that has no answer" {
   set_time_limit(3m)
   seed = each(0..sparse_patterns.size)
-  numbers = sparse_patterns[seed].split(',').list().filter_map(number => number.to_int())
-  pink = numbers.chunks(2).map(pair => (pair[0], pair[1]))
-  tab = open_window(:mouse, 1280, 720, address: "/?trees={sparse_patterns[seed]}")
+  pink = sparse_patterns[seed]
+  tab = visit_link(pink)
 
   // No time passes, so she never stops on an answer.
   var rng = random.new(seed), east = 0, north = 0, empty_maps = 0
@@ -362,7 +357,7 @@ test "wherever she wanders, with any hints, she's never sent to search a map tha
 }
 
 test "she's told to head back once the map has followed her away from all its answers" {
-  tab = open_window(:mouse, 1280, 720, address: "/?trees={sparse_patterns[1]}")
+  tab = visit_link(northern_trees)
   for _ in 0..3 { tab.click("Step south") }
   expect text_of(tab, "#task")
     == "No answer is on this part of the map. Head back toward the start. All 9 pink trees must be visible."

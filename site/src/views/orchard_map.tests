@@ -1,9 +1,10 @@
 import random
 import test_tabs { BrowserTab, css, wait }
 import ../helpers {
-  Pointer, close_first_challenge, far_link, map_color, open_map, open_window, pick_on_map, press_at,
-  press_map, rest, text_of,
+  Pointer, close_first_challenge, map_color, open_map, pick_on_map, press_at, press_map, rest,
+  text_of, visit_link, window_for,
 }
+import ../rules/samples { far_trees }
 
 with test_tabs
 
@@ -91,7 +92,7 @@ test "on the map, the arrows step by the compass and don't turn her" {
 test "beyond the map, a double click or tap walks her to the spot that she first pointed at" {
   set_time_limit(120s)
   pointer = each(Pointer.mouse, Pointer.finger)
-  tab = open_window(pointer, 1280, 720, address: far_link)
+  tab = visit_link(far_trees, tab: window_for(pointer, 1280, 720))
   pick_on_map(tab, 6, 4)
   for _ in 0..3 { tab.press("d") }
   rest()
@@ -110,7 +111,7 @@ test "beyond the map, a double click or tap walks her to the spot that she first
 test "anywhere, a burst of presses walks her to the square that was under the first" {
   set_time_limit(3m)
   (pointer, seed) = each((Pointer.mouse, 1), (Pointer.finger, 2))
-  tab = open_window(pointer, 1280, 720)
+  tab = open_map(tab: window_for(pointer, 1280, 720))
   close_first_challenge(tab)
   tab.set_reduced_motion(true)
   row = tab.bounding_box(css("#map")).width / 13.0

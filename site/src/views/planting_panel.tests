@@ -1,8 +1,9 @@
 import test_tabs { BrowserTab, css, wait }
 import ../helpers {
-  is_marked, map_color, open_map, open_planting, orchard, plant, reload_map, rest, set_own,
-  three_trees, text_of, x_of,
+  is_marked, map_color, open_map, open_planting, orchard, plant, press_map, reload_map, rest,
+  set_own, text_of, x_of,
 }
+import ../rules/samples { three_trees }
 
 with test_tabs
 
@@ -112,7 +113,7 @@ test "a walk that's still under way when she cancels counts, and one that has en
   tab = open_map()
   is_own = each(false, true)
   if is_own { set_own(tab, three_trees) }
-  plant(tab, [if is_own { (5, -1) } else { (-6, -2) }])
+  if is_own { press_map(tab, 5, -1) } else { press_map(tab, -6, -2) }
   tab.click("Plant your own")
   has_arrived = each(false, true)
   wait(if has_arrived { 5s } else { 500ms })

@@ -1,5 +1,6 @@
 import test_tabs { BrowserTab, css, open_tab, wait }
-import ../helpers { open_map, pick_on_map, reload_map, rest, set_own, text_of, three_trees }
+import ../helpers { open_map, pick_on_map, reload_map, rest, set_own, text_of, visit_link }
+import ../rules/samples { three_trees }
 
 with test_tabs
 
@@ -24,14 +25,13 @@ test "the link has the trees in letter order, and gives a friend the same challe
 test "a link sets its trees from where she stands, just once" {
   tab = open_map()
   tab.press("w")
-  tab.visit("/?trees=1,2,0,3,0,2")
+  visit_link([(1, 2), (0, 3), (0, 2)], tab: tab)
   expect tab.texts(css("li")) == [
     "A 0 east, 2 north Hidden: factor of 2",
     "B 0 east, 3 north Hidden: factor of 3",
     "C 1 east, 2 north Visible",
   ]
 
-  tab.set_frame_rate(4)
   pick_on_map(tab, 1, 1)
   solved = text_of(tab, "#position, #task, li")
   expect solved.starts_with("1 east, 2 north | You found a spot")
@@ -59,7 +59,7 @@ test "a link replaces her own challenge, and she still goes back to where she le
 test "opening a link on an answer to the numbered challenge doesn't solve it" {
   tab = open_map()
   tab.store(:local, "spot", `{"east":-1,"north":0}`)
-  tab.visit("/?trees=0,2,0,3,1,2")
+  visit_link(three_trees, tab: tab)
   rest()
   expect text_of(tab, "#position, h2, #solved") == "1 west, 0 north | Your challenge | 0 solved"
 }

@@ -1,5 +1,8 @@
 import test_tabs { BoundingBox, BrowserTab, css, wait }
-import ../helpers { Pointer, open_window, plant, press_at, press_map, rest, text_of }
+import ../helpers {
+  Pointer, open_map, plant, press_at, press_map, rest, text_of, visit_link, window_for,
+}
+import ../rules/samples { far_trees, northern_trees }
 
 with test_tabs
 
@@ -35,7 +38,7 @@ fn every_layout(tab: BrowserTab) -> List<Layout> {
     [(0, 1), (1, 1), (1, 2)],
     [(0, 1), (0, 2)],
     [(0, 1)],
-    [(0, 1), (0, 2), (1, 1), (1, 2), (-6, -1), (-5, 10), (-4, 7), (-4, 9), (6, -2), (6, 0)],
+    [(0, 1), (0, 2), (1, 1), (1, 2)] + far_trees,
   ] {
     plant(tab, trees)
     seen.push(layout_of(tab))
@@ -43,7 +46,7 @@ fn every_layout(tab: BrowserTab) -> List<Layout> {
 
   // She takes the map to an answer, and then takes another away from its answers.
   play(tab, edit seen, ["Set it", "Hint x5", "d x7"])
-  tab.visit("/?trees=-5,3,-2,-1,-1,9,0,5,1,-2,1,9,3,3,5,4,5,8")
+  visit_link(northern_trees, tab: tab)
   play(tab, edit seen, ["s x3", "Hint x5"])
 
   expect sayings.filter(words => not seen.any(layout => layout.said.contains(words))) == []
@@ -71,7 +74,7 @@ fn play(tab: BrowserTab, edit seen: List<Layout>, steps: [Str]) {
 
 test "at 390 by 800, whatever the panel says, its words, map and key are all on the first screen" {
   set_time_limit(3m)
-  tab = open_window(each(Pointer.finger, Pointer.mouse), 390, 800)
+  tab = open_map(tab: window_for(each(Pointer.finger, Pointer.mouse), 390, 800))
   top = tab.bounding_box(css("aside > header")).y
   for layout in every_layout(tab) {
     expect layout.words.y + layout.words.height <= layout.map.y and layout.map.width >= 272.0
@@ -83,7 +86,7 @@ test "picking the same point of the screen again turns the fourth tree white" {
   set_time_limit(120s)
   (pointer, width, height) =
     each((Pointer.finger, 844, 390), (Pointer.finger, 915, 412), (Pointer.mouse, 900, 700))
-  tab = open_window(pointer, width, height)
+  tab = open_map(tab: window_for(pointer, width, height))
   tab.click("Plant your own")
   if pointer == :finger { tab.scroll_by(css("aside"), 0.0, 120.0) }
   for (east, north) in [(0, 2), (1, 2), (0, 3)] { press_map(tab, east, north, pointer: pointer) }
@@ -100,7 +103,7 @@ test "picking the same point of the screen again turns the fourth tree white" {
 }
 
 test "on a phone on its side, the map stays put when a walk solves the challenge" {
-  tab = open_window(:finger, 844, 390)
+  tab = open_map(tab: window_for(:finger, 844, 390))
   tab.scroll_by(css("aside"), 0.0, 130.0)
   map = tab.bounding_box(css("#map"))
   press_at(
@@ -126,7 +129,7 @@ test "in any window, the map stays put whatever the panel says, and no words are
     (Pointer.mouse, 900, 700),
     (Pointer.mouse, 1280, 720),
   )
-  layouts = every_layout(open_window(pointer, width, height))
+  layouts = every_layout(open_map(tab: window_for(pointer, width, height)))
   for layout in layouts {
     expect layout.map == layouts[0].map and layout.words.y + layout.words.height <= layout.map.y
   }
@@ -135,7 +138,7 @@ test "in any window, the map stays put whatever the panel says, and no words are
 test "scrolled to the panel's end, the map stays put as what's under it gets shorter" {
   set_time_limit(3m)
   (width, height) = each((390, 800), (568, 320), (844, 390), (900, 560))
-  tab = open_window(:finger, width, height)
+  tab = open_map(tab: window_for(:finger, width, height))
   tab.click("Plant your own")
   plant(tab, [(1, -2), (1, -1), (2, -2), (2, -1)])
   tab.scroll_by(css("aside"), 0.0, 2000.0)

@@ -1,5 +1,7 @@
 import test_tabs { BrowserTab, wait }
-import ../helpers { close_first_challenge, drag_round, open_orchard, orchard, rest, text_of, x_of }
+import ../helpers {
+  click_and_rest, close_first_challenge, drag_round, open_orchard, orchard, rest, text_of, x_of,
+}
 
 with test_tabs
 
@@ -120,10 +122,7 @@ test "a click, a tap or Enter on a sign faces its own tree" {
 // Leaning moves this sign under another avenue.
 test "a click on a sign isn't also a tap on the scene behind it" {
   tab = open_orchard()
-  for button in ["Find 2/5", "Look behind it", "Face the tree at (2, 5)"] {
-    tab.click(button)
-    rest()
-  }
+  click_and_rest(tab, ["Find 2/5", "Look behind it", "Face the tree at (2, 5)"])
 
   expect text_of(tab, "#avenue") == "2/5"
 }
