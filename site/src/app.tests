@@ -1,9 +1,6 @@
 import test_tabs { BrowserTab, css, wait }
-import ./helpers {
-  charted, drag_round, open_map, open_orchard, orchard, plant, rest, text_of, visit_link,
-  window_for, x_of,
-}
-import ./rules/samples { far_trees, three_trees }
+import ./helpers { charted, drag_round, open_orchard, orchard, rest, text_of, visit_link, x_of }
+import ./rules/samples { three_trees }
 
 with test_tabs
 
@@ -126,66 +123,6 @@ test "the page fits a phone" {
   for panel in ["Map and challenge", "Your avenues"] {
     tab.click(panel)
     expect not tab.overflows_horizontally(css("html, aside, .caption, .toolbar"))
-  }
-}
-
-fn shows_scene_and_map(tab: BrowserTab) -> Bool {
-  [scene, panel, words, map] =
-    tab.bounding_boxes(css("#orchard, aside, hgroup, #map")) else return false
-  scene.y == 0.0
-    and scene.height >= 250.0
-    and scene.y + scene.height <= panel.y <= words.y
-    and map.width >= 270.0
-    and map.y + map.height <= 800.0
-    and not tab.overflows_horizontally(css("html, aside"))
-}
-
-test "at 390 by 800, the scene and the whole map are on the first screen, whatever the panel says" {
-  set_time_limit(120s)
-  tab = open_map()
-  tab.resize(390, 800)
-  expect shows_scene_and_map(tab)
-  for _ in 0..5 { tab.click("Hint") }
-  expect shows_scene_and_map(tab)
-
-  tab.click(css("li:last-child button"))
-  tab.click("Plant your own")
-  top = tab.bounding_box(css("#map")).y
-  for tree in [(0, 1), (1, 1), (1, 2), (0, 2), (0, 1)] {
-    plant(tab, [tree])
-    expect shows_scene_and_map(tab) and tab.bounding_box(css("#map")).y == top
-  }
-
-  tab.click("Set it")
-  expect shows_scene_and_map(tab)
-  tab.click("Show me")
-  rest()
-  expect shows_scene_and_map(tab)
-}
-
-test "at 390 by 800, the map's key explains the ring on one line, on the first screen" {
-  set_time_limit(120s)
-  tab = open_map()
-  tab.resize(390, 800)
-  tab.press("d")
-  rest()
-  tab.click("One more tree")
-  tab.hover(css("h1"))
-  expect shows_scene_and_map(tab) and text_of(tab, "#task").starts_with("The new tree is B.")
-  expect text_of(tab, "figcaption span") == "You | Visible | Hidden | Hides a pink tree | ↑ North"
-  key = tab.bounding_box(css("figcaption"))
-  expect key.height < 24.0 and key.y + key.height <= 800.0
-}
-
-test "on a touch screen of 390 by 800, the words, the map and its key are on the first screen" {
-  set_time_limit(120s)
-  tab = visit_link(far_trees, tab: window_for(:finger, 390, 800))
-  for hints in 0..=5 {
-    if hints > 0 { tab.tap("Hint") }
-    tab.scroll_by(css("aside"), 0.0, -2000.0)
-    key = tab.bounding_box(css("figcaption"))
-    expect key.y + key.height <= 800.0
-    expect shows_scene_and_map(tab) and tab.bounding_box(css("#map")).width >= 272.0
   }
 }
 

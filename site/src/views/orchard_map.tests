@@ -185,3 +185,8 @@ test "on the map, an arrow with Alt, Ctrl or Meta neither steps nor turns" {
   tab.press("up")
   expect text_of(tab, "#position") == "0 east, 1 north"
 }
+
+test "the map's key explains each mark, the ring included" {
+  tab = open_map()
+  expect text_of(tab, "figcaption span") == "You | Visible | Hidden | Hides a pink tree | ↑ North"
+}

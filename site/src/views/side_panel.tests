@@ -6,14 +6,29 @@ import ../rules/samples { far_trees, northern_trees }
 
 with test_tabs
 
-// Where things are, with the panel's title as the top.
-data Layout { said: Text, words: BoundingBox, map: BoundingBox, legend: BoundingBox }
+data Layout {
+  said: Text,
+  is_too_wide: Bool,
+  // These are on the screen.
+  scene: BoundingBox,
+  panel: BoundingBox,
+  title: BoundingBox,
+  // These are measured down from the panel's title, so scrolling doesn't change them.
+  heading: BoundingBox,
+  words: BoundingBox,
+  map: BoundingBox,
+  legend: BoundingBox,
+}
 
 fn layout_of(tab: BrowserTab) -> Layout {
-  boxes = tab.bounding_boxes(css("aside > header, #task, #verdict, #map, figcaption"))
-  [_, words, map, legend] =
-    boxes.map(box => BoundingBox { ..box, y: box.y - boxes[0].y }) else panic("the map is open")
-  Layout { said: text_of(tab, "#task, #verdict"), words, map, legend }
+  parts = "#orchard, aside, aside > header, hgroup, #task, #verdict, #map, figcaption"
+  boxes = tab.bounding_boxes(css(parts))
+  [scene, panel, title, ..] = boxes else panic("the page is open")
+  [heading, words, map, legend] =
+    boxes[3..].map(box => BoundingBox { ..box, y: box.y - title.y }) else panic("the map is open")
+  said = text_of(tab, "#task, #verdict")
+  is_too_wide = tab.overflows_horizontally(css("html, aside"))
+  Layout { said, is_too_wide, scene, panel, title, heading, words, map, legend }
 }
 
 const sayings: List<Text> = [
@@ -23,63 +38,111 @@ const sayings: List<Text> = [
   "None on the map",
 ]
 
-// Plays until the panel has said each kind of thing that it can, at its longest.
+// Plays until the panel has said each kind of thing that it can, at its longest. Time passes only
+// where it says so, and so she can cross an answer without stopping on it.
 fn every_layout(tab: BrowserTab) -> List<Layout> {
   tab.set_reduced_motion(true)
-  var seen: List<Layout> = [layout_of(tab)]
-
-  // Challenge 1 is hinted, solved and made harder, and challenge 7 loses its answers on the map.
-  play(tab, edit seen, ["Hint x5", "d", "wait", "One more tree", "Show me", "Back to challenge 1"])
-  tab.store(:local, "challenge", `{"number":7,"solved_before":6}`)
-  play(tab, edit seen, ["Show me", "wait", "One more tree", "d x12", "Plant your own"])
-
-  // These get the verdicts 2, 4, 3 and then 5.
-  for trees in [
-    [(0, 1), (1, 1), (1, 2)],
-    [(0, 1), (0, 2)],
-    [(0, 1)],
-    [(0, 1), (0, 2), (1, 1), (1, 2)] + far_trees,
-  ] {
-    plant(tab, trees)
-    seen.push(layout_of(tab))
-  }
-
-  // She takes the map to an answer, and then takes another away from its answers.
-  play(tab, edit seen, ["Set it", "Hint x5", "d x7"])
-  visit_link(northern_trees, tab: tab)
-  play(tab, edit seen, ["s x3", "Hint x5"])
-
+  seen = layouts_of_numbered(tab) + layouts_of_planting(tab) + layouts_off_the_map(tab)
   expect sayings.filter(words => not seen.any(layout => layout.said.contains(words))) == []
   seen
 }
 
-// Each step is a button, a letter's key or a wait that outlasts a toast, and may say how many
-// times.
-fn play(tab: BrowserTab, edit seen: List<Layout>, steps: [Str]) {
-  for step in steps {
-    (control, times) = step.cut_text(" x")
-    for _ in 0..(times?.to_int() else 1) {
-      if control == "wait" {
-        wait(10s)
-      } else if control.size == 1 {
-        tab.press(control)
-      } else {
-        tab.click(control)
-      }
-    }
-
-    seen.push(layout_of(tab))
-  }
+// Before the first hint, and after each.
+fn layouts_of_hints(tab: BrowserTab) -> List<Layout> {
+  var seen: List<Layout> = [layout_of(tab)]
+  for _ in 0..5 { seen.push(layout_after(tab, "Hint")) }
+  seen
 }
 
-test "at 390 by 800, whatever the panel says, its words, map and key are all on the first screen" {
+fn layout_after(tab: BrowserTab, button: Str) -> Layout {
+  tab.click(button)
+  layout_of(tab)
+}
+
+const longer_than_a_toast = 10s
+
+// Challenge 1 is hinted, solved and made harder, and challenge 7 loses its answers on the map.
+fn layouts_of_numbered(tab: BrowserTab) -> List<Layout> {
+  var seen = layouts_of_hints(tab)
+  tab.press("d")
+  seen.push(layout_of(tab))
+  wait(longer_than_a_toast)
+  seen.push(layout_of(tab))
+  for button in ["One more tree", "Show me", "Back to challenge 1"] {
+    seen.push(layout_after(tab, button))
+  }
+
+  tab.store(:local, "challenge", `{"number":7,"solved_before":6}`)
+  seen.push(layout_after(tab, "Show me"))
+  wait(longer_than_a_toast)
+  seen.push(layout_of(tab))
+  seen.push(layout_after(tab, "One more tree"))
+  for _ in 0..12 { tab.press("d") }
+  seen + [layout_of(tab)]
+}
+
+// She gets the first five verdicts, and ends with trees whose answers are all beyond the map.
+fn layouts_of_planting(tab: BrowserTab) -> List<Layout> {
+  var seen: List<Layout> = [layout_after(tab, "Plant your own")]
+  for (east, north) in [(0, 1), (1, 1), (1, 2), (0, 2), (0, 1), (0, 1)] {
+    press_map(tab, east, north)
+    seen.push(layout_of(tab))
+  }
+
+  plant(tab, far_trees + [(0, 1), (0, 2), (1, 1), (1, 2)])
+  seen + [layout_of(tab)]
+}
+
+// She takes the map to one of those answers, and then takes another map away from its own.
+fn layouts_off_the_map(tab: BrowserTab) -> List<Layout> {
+  tab.click("Set it")
+  var seen = layouts_of_hints(tab)
+  for _ in 0..7 { tab.press("d") }
+  seen.push(layout_of(tab))
+  visit_link(northern_trees, tab: tab)
+  for _ in 0..3 { tab.press("s") }
+  seen + layouts_of_hints(tab)
+}
+
+// Whether the scene, the words, the whole map and its key all show on a screen of 390 by 800, with
+// the panel scrolled so that its title is this far down.
+fn fits_a_phone(layout: Layout, top: F64) -> Bool {
+  Layout { scene, panel, heading, words, map, legend, .. } = layout
+  scene.y == 0.0
+    and scene.height >= 250.0
+    and scene.y + scene.height <= panel.y <= top + heading.y
+    and words.y + words.height <= map.y
+    and map.width >= 272.0
+    and map.y + map.height <= legend.y
+    and legend.height < 24.0
+    and top + legend.y + legend.height <= 800.0
+    and not layout.is_too_wide
+}
+
+test "at 390 by 800, whatever the panel says, the scene, words, map and key are on the first screen" {
   set_time_limit(3m)
   tab = open_map(tab: window_for(each(Pointer.finger, Pointer.mouse), 390, 800))
-  top = tab.bounding_box(css("aside > header")).y
-  for layout in every_layout(tab) {
-    expect layout.words.y + layout.words.height <= layout.map.y and layout.map.width >= 272.0
-    expect top + layout.legend.y + layout.legend.height <= 800.0
-  }
+  layouts = every_layout(tab)
+  expect layouts.filter(layout => not fits_a_phone(layout, layouts[0].title.y)) == []
+}
+
+test "at 390 by 800, she needn't scroll back to the map after pressing a button under it" {
+  set_time_limit(120s)
+  tab = open_map(tab: window_for(:mouse, 390, 800))
+  var seen = layouts_of_hints(tab)
+  tab.press("d")
+  rest()
+  seen.push(layout_after(tab, "One more tree"))
+
+  // The last tree in the list is far down the panel.
+  tab.click(css("li:last-child button"))
+  planting = layouts_of_planting(tab)
+  expect planting.all(layout => layout.title == planting[0].title and layout.map == planting[0].map)
+  seen += planting + [layout_after(tab, "Set it")]
+  tab.click("Show me")
+  rest()
+  seen.push(layout_of(tab))
+  expect seen.filter(layout => not fits_a_phone(layout, layout.title.y)) == []
 }
 
 test "picking the same point of the screen again turns the fourth tree white" {
