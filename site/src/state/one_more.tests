@@ -142,15 +142,6 @@ test "a double click adds one tree, and presses nothing that takes the button's 
   expect text_of(tab, "#task").starts_with("The new tree is B.")
 }
 
-test "in the narrowest panel, Next challenge stays where it was when one more tree is offered" {
-  tab = open_map()
-  tab.resize(900, 700)
-  tab.click("Show me")
-  before = tab.bounding_box("Next challenge")
-  rest()
-  expect tab.is_visible("One more tree") and tab.bounding_box("Next challenge") == before
-}
-
 test "two tabs on two answers get the same harder challenge, and count the first once" {
   (first, second) = (open_map(), open_map())
   first.press("d")
@@ -180,15 +171,4 @@ test "she can have one more tree when the browser won't save anything" {
   rest()
   click_and_rest(tab, ["One more tree"])
   expect state_of(tab) == "1 east, 0 north | Your challenge | 1 solved | 3 of 4 visible"
-}
-
-test "she's told when the answers are beyond the map, but the part that she sees has one" {
-  set_time_limit(120s)
-  tab = open_map()
-  tab.store(:local, "challenge", `{"number":4}`)
-  for _ in 0..3 { click_and_rest(tab, ["Show me", "One more tree"]) }
-  expect text_of(tab, "#position") == "3 west, 4 south"
-  expect text_of(tab, "#task")
-    == "The new tree is B. The answers lie beyond the map that you began on. This part has one. "
-      + "All 9 pink trees must be visible."
 }

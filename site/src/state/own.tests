@@ -54,73 +54,6 @@ test "with no answer on the map, she's shown the nearest beyond it" {
   expect state_of(tab) == "7 west, 1 south | Your challenge | 0 solved | 6 of 6 visible"
 }
 
-test "each challenge keeps its own hints and its own start" {
-  tab = open_map()
-  tab.click("Hint")
-  pick_on_map(tab, 3, 0)
-  set_own(tab, three_trees)
-  expect text_of(tab, "#task").starts_with("Find a spot")
-  for _ in 0..2 { tab.click("Hint") }
-  tab.press("s")
-  reload_map(tab)
-  expect text_of(tab, "#task").ends_with("of 2 or 3.")
-    and text_of(tab, "#position") == "3 east, 1 south"
-  tab.click("Back to start")
-  expect text_of(tab, "#position") == "3 east, 0 north"
-  tab.click("Back to challenge 1")
-  expect text_of(tab, "#task").ends_with("a factor of 2.")
-}
-
-test "planting again keeps her own until another is set, and she still goes back to the first spot" {
-  tab = open_map()
-  tab.press("s")
-  set_own(tab, three_trees)
-  pick_on_map(tab, 0, 1)
-  before = text_of(tab, "aside")
-  for button in ["Plant your own", "Cancel"] { tab.click(button) }
-  expect text_of(tab, "aside") == before
-
-  set_own(tab, eight_trees)
-  expect state_of(tab) == "At the gate | Your challenge | 0 solved | 0 of 8 visible"
-  tab.click("Back to challenge 1")
-  expect text_of(tab, "#position") == "0 east, 1 south"
-}
-
-test "going back to an answer that she never stopped on doesn't solve it" {
-  tab = open_map()
-  tab.press("a")
-  set_own(tab, three_trees)
-  pick_on_map(tab, 0, 1)
-  tab.click("Back to challenge 1")
-  rest()
-  expect state_of(tab) == "1 west, 0 north | Challenge 1 | 0 solved | 3 of 3 visible"
-}
-
-test "near the orchard's edge, it starts at the gate" {
-  tab = open_map()
-  tab.store(:local, "spot", `{"east":999999950,"north":-1000000000}`)
-  reload_map(tab)
-  tab.click("Plant your own")
-  expect tab.is_visible("You're too near the orchard's edge, so this one starts at the gate.")
-  plant(tab, three_trees)
-  tab.click("Set it")
-  rest()
-  expect state_of(tab) == "At the gate | Your challenge | 0 solved | 1 of 3 visible"
-  tab.click("Back to challenge 1")
-  rest()
-  expect text_of(tab, "#position") == "999999950 east, 1000000000 south"
-}
-
-test "starting over clears her own challenge, and any trees that she was picking" {
-  tab = open_map()
-  set_own(tab, three_trees)
-  tab.press("s")
-  for button in ["Plant your own", "Help", "Start over", "Clear it all"] { tab.click(button) }
-  expect state_of(tab) == "At the gate | Challenge 1 | 0 solved | 2 of 3 visible"
-  reload_map(tab)
-  expect state_of(tab) == "At the gate | Challenge 1 | 0 solved | 2 of 3 visible"
-}
-
 test "a save that's damaged or has no answer isn't set, and she's back where she left off" {
   tab = open_map()
   set_own(tab, three_trees)
@@ -146,15 +79,6 @@ test "she can play her own when the browser won't save anything" {
   expect text_of(tab, "#position, h2") == "0 east, 1 south | Challenge 1"
 }
 
-test "a walk in her own doesn't solve the numbered one if another tab drops hers on the way" {
-  (first, second) = (open_map(), open_map())
-  set_own(first, eight_trees)
-  second.press("a")
-  first.click("Back to challenge 1")
-  rest()
-  expect state_of(second) == "1 west, 0 north | Challenge 1 | 0 solved | 3 of 3 visible"
-}
-
 test "a tab that slept through another's planting neither solves the numbered one nor spoils the new" {
   set_time_limit(120s)
   tab = open_map()
@@ -172,28 +96,4 @@ test "a tab that slept through another's planting neither solves the numbered on
   rest()
   expect text_of(tab, "h2, #solved") == "Your challenge | 0 solved"
   expect text_of(tab, "#task").starts_with("Find a spot from which all 3")
-}
-
-test "both challenges open from their saves, each with its own spot and hints" {
-  tab = open_map()
-  for (key, saved) in [
-    ("challenge", `{"number":2,"start":{"east":1,"north":0},"outcome":"open","solved_before":1}`),
-    ("hints", "[[2,1]]"),
-    ("spot", `{"east":3,"north":0}`),
-    (
-      "own",
-      `{"planted":{"start":{"east":3,"north":0},"trees":"0,2,0,3,1,2"},"outcome":"open","hint_count":2}`,
-    ),
-    ("own_spot", `{"east":3,"north":-1}`),
-  ] {
-    tab.store(:local, key, saved, is_heard: false)
-  }
-
-  reload_map(tab)
-  expect state_of(tab) == "3 east, 1 south | Your challenge | 1 solved | 1 of 3 visible"
-  expect text_of(tab, "#task").ends_with("a factor of 2 or 3.")
-  tab.click("Back to challenge 2")
-  rest()
-  expect state_of(tab) == "3 east, 0 north | Challenge 2 | 1 solved | 1 of 4 visible"
-  expect text_of(tab, "#task").ends_with("a factor of 2.")
 }

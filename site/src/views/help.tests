@@ -1,5 +1,6 @@
 import test_tabs
-import ../helpers { charted, open_map, open_orchard, rest, text_of }
+import ../helpers { charted, open_map, open_orchard, reload_map, rest, set_own, state_of, text_of }
+import ../rules/samples { three_trees }
 
 with test_tabs
 
@@ -47,4 +48,14 @@ test "starting over takes back the hints" {
   tab = open_map()
   for button in ["Hint", "Help", "Start over", "Clear it all"] { tab.click(button) }
   expect text_of(tab, "#task").starts_with("Find a spot from which all 3")
+}
+
+test "starting over clears her own challenge, and any trees that she was picking" {
+  tab = open_map()
+  set_own(tab, three_trees)
+  tab.press("s")
+  for button in ["Plant your own", "Help", "Start over", "Clear it all"] { tab.click(button) }
+  expect state_of(tab) == "At the gate | Challenge 1 | 0 solved | 2 of 3 visible"
+  reload_map(tab)
+  expect state_of(tab) == "At the gate | Challenge 1 | 0 solved | 2 of 3 visible"
 }

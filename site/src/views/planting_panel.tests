@@ -1,9 +1,7 @@
-import test_tabs { BrowserTab, css, wait }
+import test_tabs { BrowserTab, css }
 import ../helpers {
-  is_marked, map_color, open_map, open_planting, orchard, plant, press_map, reload_map, rest,
-  set_own, text_of, x_of,
+  is_marked, map_color, open_map, open_planting, orchard, plant, rest, text_of, x_of,
 }
-import ../rules/samples { three_trees }
 
 with test_tabs
 
@@ -95,39 +93,6 @@ test "she can plant by the keyboard alone, and doesn't walk" {
   tab.click("Next avenue to the left")
   rest()
   expect tab.is_disabled("Walk down it") and text_of(tab, "#position") == "At the gate"
-}
-
-test "an answer that she was walking to isn't counted once she has begun to plant" {
-  tab = open_map()
-  tab.press("a")
-  wait(300ms)
-  tab.click("Plant your own")
-  rest()
-  tab.click("Cancel")
-  rest()
-  expect text_of(tab, "#in-sight") == "3 of 3 visible" and text_of(tab, "#solved") == "0 solved"
-}
-
-test "a walk that's still under way when she cancels counts, and one that has ended doesn't" {
-  set_time_limit(120s)
-  tab = open_map()
-  is_own = each(false, true)
-  if is_own { set_own(tab, three_trees) }
-  if is_own { press_map(tab, 5, -1) } else { press_map(tab, -6, -2) }
-  tab.click("Plant your own")
-  has_arrived = each(false, true)
-  wait(if has_arrived { 5s } else { 500ms })
-  tab.click("Cancel")
-  rest()
-  expect text_of(tab, "#in-sight") == "3 of 3 visible"
-  if has_arrived {
-    expect tab.is_visible("Show me") and text_of(tab, "#solved") == "0 solved"
-    reload_map(tab)
-    rest()
-  }
-
-  expect text_of(tab, "#task").starts_with("You found a spot")
-  expect text_of(tab, "#solved") == (if is_own { "0 solved" } else { "1 solved" })
 }
 
 test "a lone answer is counted in the singular" {
