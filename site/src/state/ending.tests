@@ -1,6 +1,8 @@
 // The spots 1 west and 1 east of the gate both answer the first challenge.
 import test_tabs { BrowserTab, css, wait }
-import ../helpers { open_map, pick_on_map, press_map, reload_map, rest, set_own, state_of, text_of }
+import ../helpers {
+  open_map, open_orchard, pick_on_map, press_map, reload_map, rest, set_own, state_of, text_of,
+}
 import ../rules/samples { eight_trees, three_trees }
 
 with test_tabs
@@ -107,4 +109,17 @@ test "a walk in her own doesn't solve the numbered one if another tab drops hers
   first.click("Back to challenge 1")
   rest()
   expect state_of(second) == "1 west, 0 north | Challenge 1 | 0 solved | 3 of 3 visible"
+}
+
+test "petals fall once when she finds a spot, even with the map closed" {
+  tab = open_orchard()
+  tab.press("a")
+  wait(2s)
+  expect tab.count(css(".petals")) == 1
+  expect tab.is_visible("Challenge 1 solved: every pink tree is visible from here.")
+  tab.press("d")
+  rest()
+  tab.press("a")
+  wait(2s)
+  expect tab.count(css(".petals")) == 0
 }

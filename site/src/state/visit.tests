@@ -1,6 +1,6 @@
 // From 1 west of the gate, the first challenge's trees are down 2/3, 5/7 and 6/7.
 import test_tabs { BrowserTab, becomes_true, wait }
-import ../helpers { charted, open_map, rest, text_of }
+import ../helpers { charted, open_map, open_orchard, rest, text_of }
 
 with test_tabs
 
@@ -52,4 +52,21 @@ test "the next challenge ends the tour" {
   tab.click("Next challenge")
   rest()
   expect text_of(tab, "#bearing") == "7°" and charted(tab) == ""
+}
+
+test "with reduced motion, she arrives at once" {
+  tab = open_orchard()
+  tab.set_reduced_motion(true)
+  tab.click("Find 1/0")
+  wait(600ms)
+  expect text_of(tab, "#bearing") == "90°"
+}
+
+test "walking stops a billion rows out" {
+  tab = open_orchard()
+  tab.store(:local, "spot", `{"east":999999999,"north":-1000000000}`)
+  tab.reload()
+  for key in ["d", "d", "s"] { tab.press(key) }
+  rest()
+  expect text_of(tab, "#position") == "1000000000 east, 1000000000 south"
 }

@@ -1,4 +1,4 @@
-import test_tabs { wait }
+import test_tabs { css, wait }
 import ../helpers {
   click_and_rest, close_first_challenge, drag_round, open_orchard, orchard, rest, text_of, x_of,
 }
@@ -90,4 +90,17 @@ test "the arrows come back to an avenue that's only just open" {
   ])
 
   expect text_of(tab, ".caption strong") == "3 rows across for every 8 along"
+}
+
+test "at 390 by 800, the caption doesn't cover the nearest tree's sign, wherever it is in the view" {
+  set_time_limit(120s)
+  tab = open_orchard()
+  tab.resize(390, 800)
+  tab.click("Next avenue to the left")
+  for key in ["+", "0"] + List.filled(4, "right") {
+    for _ in 0..4 { tab.press(key) }
+    rest()
+    sign = tab.bounding_box("Face 0/1 north")
+    expect sign.y + sign.height <= tab.bounding_box(css(".caption")).y
+  }
 }

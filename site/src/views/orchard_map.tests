@@ -56,13 +56,6 @@ test "the map follows her when she walks off its edge" {
   expect text_of(tab, "#position") == "0 east, 3 south"
 }
 
-test "an arrow that changes the tab doesn't turn her too" {
-  tab = open_map()
-  tab.press("left")
-  rest()
-  expect tab.is_visible("No avenues yet") and text_of(tab, "#bearing") == "7°"
-}
-
 test "a challenge's tree is filled with pink only while it's visible" {
   tab = open_map()
   expect map_color(tab, -3, 3, nudge: 8.0).r < 80 and map_color(tab, 4, 7, nudge: 8.0).r > 180

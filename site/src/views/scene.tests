@@ -1,5 +1,5 @@
 import test_tabs { BrowserTab, wait }
-import ../helpers { open_orchard, orchard, rest, text_of, x_of }
+import ../helpers { drag_round, open_orchard, orchard, rest, text_of, x_of }
 
 with test_tabs
 
@@ -106,4 +106,37 @@ test "a press that's neither a tap nor a drag changes nothing, whatever she's do
 
   for finger in 1..=2 { tab.finger_up(finger: finger) }
   expect tab.attribute(doing, "aria-pressed") == "true"
+}
+
+test "dragging north into the middle puts the nearest trunk there, with grass on each side" {
+  tab = open_orchard()
+  expect text_of(tab, "#bearing") == "7°"
+  drag_round(tab, -0.11)
+  expect text_of(tab, "#bearing") == "0°"
+
+  trunk = tab.color_at(orchard, x_of(tab, 0.0), 550.0)
+  grass = tab.color_at(orchard, x_of(tab, 0.05), 550.0)
+  expect trunk.r > trunk.g and grass.g > grass.r
+}
+
+test "a pinch zooms, and an interrupted touch leaves the view free to turn" {
+  tab = open_orchard()
+  tab.finger_down(orchard, 300.0, 200.0)
+  tab.finger_down(orchard, 400.0, 200.0, finger: 2)
+  tab.finger_move(orchard, 600.0, 200.0, finger: 2)
+  tab.cancel_touch()
+  expect text_of(tab, "#zoom") == "×3.0"
+
+  before = text_of(tab, "#bearing")
+  drag_round(tab, 0.3)
+  expect text_of(tab, "#zoom") == "×3.0" and text_of(tab, "#bearing") != before
+}
+
+test "a tap on a tree turns her to its avenue" {
+  tab = open_orchard()
+  tab.point_at(orchard, x_of(tab, 0.37), 300.0)
+  tab.pointer_down()
+  tab.pointer_up()
+  rest()
+  expect text_of(tab, "#avenue") == "1/2"
 }

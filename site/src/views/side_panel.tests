@@ -216,3 +216,10 @@ test "scrolled to the panel's end, the map stays put as what's under it gets sho
 
   expect tab.count(css("li")) == 0
 }
+
+test "an arrow that changes the tab doesn't turn her too" {
+  tab = open_map()
+  tab.press("left")
+  rest()
+  expect tab.is_visible("No avenues yet") and text_of(tab, "#bearing") == "7°"
+}

@@ -21,15 +21,6 @@ test "a sign stands under its tree, and shows a name once its avenue is found" {
   expect text_of(tab, ".sign") == "(1, 2) | (2, 4) | (3, 6)"
 }
 
-test "a tap on a tree turns her to its avenue" {
-  tab = open_orchard()
-  tab.point_at(orchard, x_of(tab, 0.37), 300.0)
-  tab.pointer_down()
-  tab.pointer_up()
-  rest()
-  expect text_of(tab, "#avenue") == "1/2"
-}
-
 test "a pink tree's sign says whether it's behind another" {
   tab = open_orchard()
   close_first_challenge(tab)
