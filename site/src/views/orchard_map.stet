@@ -2,9 +2,7 @@
 import browser
 import icons { Icon }
 import ../motion/camera { Camera }
-import ../paint/frame { Frame }
 import ../paint/map_picture { MapPicture }
-import ../paint/surface
 import ../rules/map { map_middle, map_reach, square }
 import ../rules/planting { Planting }
 import ../rules/sight { Spot }
@@ -12,6 +10,7 @@ import ../state/nursery
 import ../state/quest
 import ../state/visit
 import ./commands { Command }
+import ./easel { easel }
 
 // The presses of a double click or tap are within this many milliseconds and pixels of each other.
 // That's less than a square, so a quick pick of the next one still counts.
@@ -20,7 +19,7 @@ const double_press_slip = 16.0
 
 data Press { x: F64, y: F64, time: F64, walked_to: Spot }
 
-var size = Frame { width: 0.0, height: 0.0 }
+live map_easel = easel()
 var last_press: Press? = none
 
 live ruled_out = square(visit.middle_shown, map_reach).filter(spot => quest.is_ruled_out(spot))
@@ -51,21 +50,6 @@ fn picture_for_planting(planted: Planting) -> MapPicture {
     marked: nursery.culprits,
   }
 }
-
-fn keep_painted(canvas: HTMLCanvasElement) {
-  @size = surface.size_of(canvas)
-  ResizeObserver(_ => @size = surface.size_of(canvas)).observe(canvas)
-
-  // The browser wipes a canvas when it resets its graphics.
-  canvas.on_contextrestored(_ => paint(canvas))
-  loop {
-    painted = (@shown, @size)
-    paint(canvas)
-    await until (@shown, @size) != painted
-  }
-}
-
-fn paint(canvas: HTMLCanvasElement) { @shown.paint(surface.prepare(canvas, @size), @size.width) }
 
 fn choose(event: PointerEvent) {
   spot = @shown.spot_at(event.x / event.width, event.y / event.height) else return
@@ -121,7 +105,13 @@ pub view OrchardMap() {
           role="application"
           tabindex="0"
           aria-label={@label}
-          on.mount={await keep_painted(element)}
+          on.mount={
+            await @map_easel.keep_painted(
+              element,
+              () => @shown,
+              (picture, pen) => picture.paint(pen, @map_easel.size.width),
+            )
+          }
           on.keydown={steer(event)}
         ></canvas>
       </div>

@@ -1,18 +1,19 @@
 // The view through the visitor's eyes, which she drags to turn and pinches to zoom.
 import browser
 import extra/gestures
-import ../paint/frame { Frame }
 import ../paint/picture { Picture }
 import ../paint/sprites { Sprites }
-import ../paint/surface
 import ../state/quest
 import ../state/visit
+import ./easel { easel }
 import ./signs { Signs }
 
 // A flick carries on as far as it would have gone in this many milliseconds.
 const coasting_time = 110.0
 
-var size = Frame { width: 0.0, height: 0.0 }
+live scene_easel = easel()
+live size = @scene_easel.size
+
 var pointers = gestures.Pointers.new()
 var flick = gestures.Flick.new()
 
@@ -21,24 +22,19 @@ var began_on_a_sign = false
 
 live scenery = Picture { frame: @size, camera: visit.eye, pink_trees: quest.pink_trees }
 
-// How often the browser has wiped the scene or a sprite, as it does when it resets its graphics.
-var wipes = 0
-
 // After a wipe the sprites are made afresh, since the browser may not have given them all back yet.
-task keep_painted {
-  restart on @wipes
+task paint_scenery {
+  restart on @scene_easel.wipes
 
   await next_draw()
-  canvas = document.element("canvas#orchard")
   stamps = Sprites()
-  for used in stamps.canvases() + [canvas] { used.on_contextrestored(_ => @wipes += 1) }
-  @size = surface.size_of(canvas)
-  ResizeObserver(_ => @size = surface.size_of(canvas)).observe(canvas)
-  loop {
-    painted = @scenery
-    painted.paint(surface.prepare(canvas, @size), stamps)
-    await until @scenery != painted
-  }
+  for used in stamps.canvases() { @scene_easel.watch_for_wipes(used) }
+  canvas = document.element("canvas#orchard")
+  await @scene_easel.keep_painted(
+    canvas,
+    () => @scenery,
+    (picture, pen) => picture.paint(pen, stamps),
+  )
 }
 
 fn press(event: PointerEvent) {
