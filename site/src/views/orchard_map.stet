@@ -1,26 +1,19 @@
 // The map, on which the visitor picks a spot to walk to.
 import browser
-import icons { Icon }
 import ../motion/camera { Camera }
 import ../paint/map_picture { MapPicture }
 import ../rules/map { map_middle, map_reach, square }
 import ../rules/planting { Planting }
-import ../rules/sight { Spot }
 import ../state/nursery
 import ../state/quest
 import ../state/visit
-import ./commands { Command }
+import ./double_press
 import ./easel { easel }
-
-// The presses of a double click or tap are within this many milliseconds and pixels of each other.
-// That's less than a square, so a quick pick of the next one still counts.
-const double_press_time = 500.0
-const double_press_slip = 16.0
-
-data Press { x: F64, y: F64, time: F64, walked_to: Spot }
+import ./map_key { PlantingKey, WalkingKey }
+import ./steering
+import ./step_buttons { StepButtons }
 
 live map_easel = easel()
-var last_press: Press? = none
 
 live ruled_out = square(visit.middle_shown, map_reach).filter(spot => quest.is_ruled_out(spot))
 
@@ -56,37 +49,13 @@ fn choose(event: PointerEvent) {
   if nursery.is_open { return nursery.pick(spot) }
 
   // The map may have followed her since the first press, and put another spot under this one.
-  if not repeats_last_press(event) { visit.walk_to(spot) }
-  @last_press = Press { x: event.x, y: event.y, time: event.time_stamp, walked_to: visit.spot }
+  if not double_press.repeats_last(event) { visit.walk_to(spot) }
+  double_press.note(event)
 }
 
-// The browser's count allows for someone who has set a slower double click, but may leave out taps.
-fn repeats_last_press(event: PointerEvent) -> Bool {
-  last = @last_press else return false
-  (event.click_count > 1 or event.time_stamp - last.time <= double_press_time)
-    and (event.x - last.x).hypot(event.y - last.y) <= double_press_slip
-    and last.walked_to == visit.spot
-}
-
-table step_for(key: Str) -> Command? {
-  "ArrowUp"    => :north
-  "ArrowDown"  => :south
-  "ArrowLeft"  => :west
-  "ArrowRight" => :east
-  else         => none
-}
-
-// While the map has the focus, the arrows go the way that they point on it.
-fn steer(event: KeyEvent) {
-  if event.alt or event.ctrl or event.meta { return }
-  if nursery.is_open and event.key is "Enter" | " " {
-    if not event.repeat { nursery.pick(nursery.cursor) }
-  } else {
-    commands.run_by_key(step_for(event.key) else return, event)
-  }
-
-  event.prevent_default()
-  event.stop_propagation()
+fn press_key(event: KeyEvent) {
+  if not nursery.is_open or event.key is not ("Enter" | " ") { return steering.steer(event) }
+  if steering.take_key(event) and not event.repeat { nursery.pick(nursery.cursor) }
 }
 
 live label = if nursery.is_open {
@@ -112,49 +81,15 @@ pub view OrchardMap() {
               (picture, pen) => picture.paint(pen, @map_easel.size.width),
             )
           }
-          on.keydown={steer(event)}
+          on.keydown={press_key(event)}
         ></canvas>
       </div>
-      <figcaption>
-        if nursery.draft is some(planted) {
-          color = if planted.trees.has(nursery.cursor) { "pink" } else { "white" }
-          <span class="key you">"Start"</span>
-          <span id="cursor" class="key cursor" role="status">
-            if nursery.cursor == planted.start {
-              "On the start"
-            } else {
-              "{planted.start.directions_to(nursery.cursor)}: {color}"
-            }
-          </span>
-        } else {
-          <span class="key you">"You"</span>
-          <span class="key seen">"Visible"</span>
-          <span class="key unseen">"Hidden"</span>
-          <span class="key ring">"Hides a pink tree"</span>
-        }
-        <span>"↑ North"</span>
-      </figcaption>
+      if nursery.draft is some(planted) {
+        <PlantingKey planted={planted} cursor={nursery.cursor}/>
+      } else {
+        <WalkingKey/>
+      }
     </figure>
-    if not nursery.is_open { <Steps/> }
+    if not nursery.is_open { <StepButtons/> }
   </div>
-}
-
-// A pick can't reach past the map's edge, and these can.
-view Steps() {
-  <div class="steps" role="group" aria-label="Walking">
-    <Step command={:west}><Icon name={icons.arrow_left}/></Step>
-    <Step command={:north}><Icon name={icons.arrow_up}/></Step>
-    <Step command={:south}><Icon name={icons.arrow_down}/></Step>
-    <Step command={:east}><Icon name={icons.arrow_right}/></Step>
-  </div>
-}
-
-view Step(command: Command, children: view()) {
-  <button
-    class="small icon {command.name}"
-    aria-label={command.label}
-    on.click={commands.run(command)}
-  >
-    children()
-  </button>
 }
