@@ -16,15 +16,14 @@ const bark = "#4b3435"
 const dusk = "rgb(22 45 38 / 0.62)"
 const gold = "#ffd75e"
 
+pub type Purpose = walking(ruled_out: List<Spot>) | planting(cursor: Spot, marked: List<Spot>)
+
 pub data MapPicture {
   middle: Spot,
   standing: Spot,
   eye: Camera,
   pink_trees: List<Spot>,
-  ruled_out: List<Spot> = [],
-  // Only while she plants is there a cursor. Then every tree is plain pink or white.
-  cursor: Spot? = none,
-  marked: List<Spot> = [],
+  purpose: Purpose,
 }
 
 // The spot at a point that's given as shares of the map's width and height.
@@ -51,12 +50,15 @@ pub fn MapPicture.paint(self, pen: CanvasRenderingContext2D, width: F64) {
     dot(pen, @point(tree), if is_lit { 0.17 } else { 0.14 }, if is_lit { white } else { shade })
   }
 
-  for spot in @ruled_out { fill_square(pen, @point(spot), dusk) }
-  for tree in @marked { fill_square(pen, @point(tree), gold) }
-  if @cursor is some(spot) {
-    outline(pen, @point(spot))
-  } else {
-    for tree in @pink_trees { @paint_sight_line(pen, tree) }
+  match @purpose {
+    :walking(ruled_out) => {
+      for spot in ruled_out { fill_square(pen, @point(spot), dusk) }
+      for tree in @pink_trees { @paint_sight_line(pen, tree) }
+    }
+    :planting(cursor, marked) => {
+      for tree in marked { fill_square(pen, @point(tree), gold) }
+      outline(pen, @point(cursor))
+    }
   }
 
   for i, tree in @pink_trees { @paint_pink_tree(pen, tree, letters[i]) }
@@ -64,8 +66,9 @@ pub fn MapPicture.paint(self, pen: CanvasRenderingContext2D, width: F64) {
   dot(pen, @eye_point(), 0.29, gold)
 }
 
+// While she plants, every tree is plain pink or white.
 fn MapPicture.is_lit(self, tree: Spot) -> Bool {
-  @cursor is not none or sight.is_visible(@standing, tree)
+  @purpose is :planting(..) or sight.is_visible(@standing, tree)
 }
 
 // The line is broken beyond a tree that's in the way.

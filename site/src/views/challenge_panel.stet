@@ -7,10 +7,10 @@ import ../state/one_more
 import ../state/quest
 import ../state/switching
 import ../state/visit
-import ./orchard_map { OrchardMap }
 import ./sharing { CopyLink }
 import ./steady { AboveMap }
 import ./tree_list { TreeList }
+import ./walking_map { WalkingMap }
 
 live trees = quest.current.trees
 live visible_count = @trees.count(tree => sight.is_visible(visit.spot, tree))
@@ -33,7 +33,7 @@ pub view ChallengePanel() {
         }
       </p>
     </AboveMap>
-    <OrchardMap/>
+    <WalkingMap/>
     <div class="row">
       <strong id="in-sight" role="status">"{@visible_count} of {@trees.size} visible"</strong>
       if quest.outcome == :open {

@@ -5,7 +5,7 @@ import ../rules/verdict { Verdict }
 import ../state/nursery
 import ../state/switching
 import ../state/visit
-import ./orchard_map { OrchardMap }
+import ./planting_map { PlantingMap }
 import ./steady { AboveMap }
 import ./tree_list { TreeList }
 
@@ -24,7 +24,7 @@ pub view PlantingPanel(planted: Planting, judged: Verdict) {
         if judged is :too_few { " Pick spots to turn them pink." }
       </p>
     </AboveMap>
-    <OrchardMap/>
+    <PlantingMap planted={planted}/>
     if judged is :impossible(factor, _) {
       <p id="why">"{marked_letters(planted)} are marked in gold. {explanation(factor)}"</p>
     } else {

@@ -1,7 +1,5 @@
 import test_tabs { BrowserTab, css }
-import ../helpers {
-  is_marked, map_color, open_map, open_planting, orchard, plant, rest, text_of, x_of,
-}
+import ../helpers { is_marked, open_map, open_planting, plant, text_of }
 
 with test_tabs
 
@@ -56,43 +54,12 @@ test "the start may see them all, picking it plants nothing, and canceling chang
   expect text_of(tab, "aside") == before
 }
 
-test "her trees are pink on the map and in the orchard, until she picks them again" {
-  tab = open_planting()
-  crown = (x_of(tab, 0.32), 290.0)
-  plant(tab, [(1, 2), (0, 2)])
-  pink = tab.color_at(orchard, crown.0, crown.1)
-  expect pink.r > pink.g + 60 and text_of(tab, ".sign-pink") == "B"
-  expect map_color(tab, 0, 2, nudge: 8.0).r > 180 and map_color(tab, 0, 2, nudge: 8.0).g < 80
-
-  plant(tab, [(1, 2), (0, 2)])
-  white = tab.color_at(orchard, crown.0, crown.1)
-  expect white.r < white.g + 40 and map_color(tab, 0, 2).g > 240
-}
-
 test "twelve trees are lettered A to L, and a thirteenth is refused" {
   tab = open_planting()
   plant(tab, List.filled_by(13, i => (6 - i, 10)))
   expect text_of(tab, "li b") == "A | B | C | D | E | F | G | H | I | J | K | L"
   expect tab.texts(css("li")).first() == "A 5 west, 10 north Hidden: factor of 5"
   expect tab.is_visible("There can't be more than 12 pink trees.")
-}
-
-test "she can plant by the keyboard alone, and doesn't walk" {
-  tab = open_planting()
-  for key in ["up", "up", "enter", "d", "space", "w", "enter", "enter"] { tab.press(key) }
-  expect tab.texts(css("li"))
-    == ["A 0 east, 2 north Hidden: factor of 2", "B 1 east, 2 north Visible"]
-  expect text_of(tab, "#cursor") == "1 east, 3 north: white"
-  tab.key_down("enter")
-  tab.key_repeat("enter")
-  expect text_of(tab, "#cursor") == "1 east, 3 north: pink"
-  tab.key_up("enter")
-
-  for key in List.filled(8, "left") + List.filled(8, "down") { tab.press(key) }
-  expect text_of(tab, "#cursor") == "6 west, 2 south: white"
-  tab.click("Next avenue to the left")
-  rest()
-  expect tab.is_disabled("Walk down it") and text_of(tab, "#position") == "At the gate"
 }
 
 test "a lone answer is counted in the singular" {

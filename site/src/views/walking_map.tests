@@ -1,5 +1,5 @@
-import test_tabs { BrowserTab, css, wait }
-import ../helpers { map_color, open_map, pick_on_map, press_map, rest, text_of }
+import test_tabs { BrowserTab }
+import ../helpers { map_color, open_map, pick_on_map, rest, text_of }
 
 with test_tabs
 
@@ -65,21 +65,4 @@ test "the map rings the tree that's in the way, and lights the way she faces" {
   ring = map_color(tab, -1, 1, nudge: 6.0)
   expect ring.r > ring.g + 50 and map_color(tab, -2, 2, nudge: 6.0).r < 100
   expect map_color(tab, 0, 2, nudge: 9.0).r > 110 and map_color(tab, 2, 0, nudge: 9.0).r < 90
-}
-
-test "while she plants there are no arrow buttons, and each press of a double click counts" {
-  tab = open_map()
-  expect tab.count(css(".steps button")) == 4
-  tab.click("Plant your own")
-  expect tab.count(css(".steps button")) == 0
-  press_map(tab, 2, 3)
-  expect text_of(tab, "#cursor") == "2 east, 3 north: pink" and tab.count(css("li")) == 1
-  wait(150ms)
-  press_map(tab, 2, 3)
-  expect text_of(tab, "#cursor") == "2 east, 3 north: white" and tab.count(css("li")) == 0
-
-  tab.click("Cancel")
-  tab.double_click("Step east")
-  rest()
-  expect text_of(tab, "#position, #solved") == "2 east, 0 north | 1 solved"
 }

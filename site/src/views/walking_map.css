@@ -1,0 +1,2 @@
+/* The arrow buttons are placed within this, and by its width. */
+.map { position: relative; container-type: inline-size }
