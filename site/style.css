@@ -7,6 +7,11 @@
   --secondary: light-dark(#f2e8d8, #2a2020);
   --bark: #4b3435;
   --font-heading: "Iowan Old Style", "Palatino Linotype", Palatino, Georgia, serif;
+
+  /* The map is never smaller than this, unless its panel is narrower. Most lengths that follow from
+     it are worked out from it. But a query can't read a variable, so if you change it, change the
+     three limits in src/views/step_buttons.css too. */
+  --smallest-map: 17rem;
 }
 
 body { margin: 0 }
@@ -34,9 +39,12 @@ button[aria-pressed="true"] { background: var(--bark); color: white }
 
 /* On a phone, the orchard stays at the top while the panel scrolls under it. */
 @media (max-width: 52rem) and (orientation: portrait) {
-  /* The panel needs 30.5rem to show the map with its words and key, and gets it if that leaves the orchard 19.5rem. */
+  /* The orchard gets 52% of the height. It gives some of that up, down to 19.5rem, so that the panel
+     can show the whole map with the title, tabs and words above it, and the key under it. */
   main {
-    --stage-height: clamp(min(52dvh, 19.5rem), 100dvh - 30.5rem, 52dvh);
+    --around-the-map: 13.5rem;
+    --panel-needs: calc(var(--smallest-map) + var(--around-the-map));
+    --stage-height: clamp(min(52dvh, 19.5rem), 100dvh - var(--panel-needs), 52dvh);
     grid-template: var(--stage-height) calc(100dvh - var(--stage-height)) / minmax(0, 1fr);
   }
 
