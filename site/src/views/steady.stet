@@ -3,13 +3,17 @@ import browser
 import ../rules/advice { Answers }
 import ../rules/sieve { first_hints, most_hints }
 
-live longest_words = Answers.beyond_the_map.in_words(0, first_hints(most_hints), none)
+// This is the longest that either panel says above the map. Stepping past the edge is the longest
+// advice, and naming every hint takes more room than a new tree's letter and the count of trees
+// together. A hint replaces both of those, so the 0 here is never said. A verdict on a planting is
+// far shorter, and so are the words for a challenge that's over.
+const longest_words = Answers.beyond_the_map.in_words(0, first_hints(most_hints), none)
 
 // The words always get the room that the longest would take in this window and font.
 pub view AboveMap(heading: view(), children: view()) {
   <hgroup>
     <div class="row">heading()</div>
-    <div class="words" data-longest={@longest_words}>children()</div>
+    <div class="words" data-longest={longest_words}>children()</div>
   </hgroup>
 }
 
