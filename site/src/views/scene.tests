@@ -1,5 +1,5 @@
 import test_tabs { BrowserTab, wait }
-import ../helpers { drag_round, open_orchard, orchard, rest, text_of, x_of }
+import ../helpers { drag_round, open_orchard, orchard, press_at, rest, text_of, x_of }
 
 with test_tabs
 
@@ -130,6 +130,20 @@ test "a pinch zooms, and an interrupted touch leaves the view free to turn" {
   before = text_of(tab, "#bearing")
   drag_round(tab, 0.3)
   expect text_of(tab, "#zoom") == "×3.0" and text_of(tab, "#bearing") != before
+}
+
+test "each click turns her, so a double click can turn her twice" {
+  (once, twice) = (open_orchard(), open_orchard())
+  for (tab, clicks) in [(once, 1), (twice, 2)] {
+    for _ in 0..clicks {
+      press_at(tab, :mouse, orchard, x_of(tab, 0.37), 300.0)
+      wait(300ms)
+    }
+
+    rest()
+  }
+
+  expect text_of(once, "#avenue") == "1/2" and text_of(twice, "#avenue") == "1/1"
 }
 
 test "a tap on a tree turns her to its avenue" {
