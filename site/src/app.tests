@@ -1,12 +1,12 @@
 import test_tabs { BrowserTab, css, wait }
-import ./helpers { charted, open_orchard, orchard, rest, text_of, visit_link }
+import ./helpers { charted, open_orchard, orchard, rest, text_of, visit_link, window_for }
 import ./rules/samples { three_trees }
 
 with test_tabs
 
 // README.md takes a newcomer through these steps.
 test "a new visitor finds her first avenue, and walks down it to solve the first challenge" {
-  tab = open_orchard()
+  tab = open_orchard(tab: window_for(:mouse, 1280, 720))
   expect text_of(tab, "#position, #bearing, h2") == "7° | At the gate | No avenues yet"
   tab.click("Find 1/0")
   rest()

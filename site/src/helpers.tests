@@ -4,9 +4,9 @@ import ./rules/samples { as_link_text }
 
 pub const orchard = css("#orchard")
 
-pub fn open_orchard() -> BrowserTab { load("/", none) }
+// These three use a new tab of 1280 by 800, unless they're given one.
+pub fn open_orchard(tab: BrowserTab? = none) -> BrowserTab { load("/", tab) }
 
-// This and `visit_link` use a new tab, unless they're given one.
 pub fn open_map(tab: BrowserTab? = none) -> BrowserTab {
   opened = load("/", tab)
   opened.click("Map and challenge")

@@ -2,6 +2,7 @@
 import test_tabs { BrowserTab }
 import ../helpers {
   map_color, map_green, open_map, pick_on_map, reload_map, rest, set_own, state_of, text_of,
+  window_for,
 }
 import ../rules/samples { three_trees }
 
@@ -93,7 +94,7 @@ test "each challenge keeps its own hints and its own start" {
 }
 
 test "both challenges open from their saves, each with its own spot and hints" {
-  tab = open_map()
+  tab = open_map(tab: window_for(:mouse, 1280, 720))
   for (key, saved) in [
     ("challenge", `{"number":2,"start":{"east":1,"north":0},"outcome":"open","solved_before":1}`),
     ("hints", "[[2,1]]"),

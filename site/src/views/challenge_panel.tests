@@ -63,7 +63,7 @@ test "wherever she wanders, with any hints, she's never sent to search a map tha
   set_time_limit(3m)
   seed = each(0..sparse_patterns.size)
   pink = sparse_patterns[seed]
-  tab = visit_link(pink)
+  tab = visit_link(pink, tab: window_for(:mouse, 1280, 720))
 
   // No time passes, so she never stops on an answer.
   var rng = random.new(seed), east = 0, north = 0, empty_maps = 0
@@ -95,7 +95,7 @@ test "wherever she wanders, with any hints, she's never sent to search a map tha
 }
 
 test "she's told to head back once the map has followed her away from all its answers" {
-  tab = visit_link(northern_trees)
+  tab = visit_link(northern_trees, tab: window_for(:mouse, 1280, 720))
   for _ in 0..3 { tab.click("Step south") }
   expect text_of(tab, "#task")
     == "No answer is on this part of the map. Head back toward the start. All 9 pink trees must be visible."
@@ -106,7 +106,7 @@ test "she's told to head back once the map has followed her away from all its an
 
 test "she's told when the answers are beyond the map, but the part that she sees has one" {
   set_time_limit(120s)
-  tab = open_map()
+  tab = open_map(tab: window_for(:mouse, 1280, 720))
   tab.store(:local, "challenge", `{"number":4}`)
   for _ in 0..3 { click_and_rest(tab, ["Show me", "One more tree"]) }
   expect text_of(tab, "#position") == "3 west, 4 south"

@@ -68,7 +68,7 @@ fn position_of(east: Int, north: Int) -> Text {
 }
 
 test "two quick presses aren't a double click if she has taken a step between them" {
-  tab = open_map()
+  tab = open_map(tab: window_for(:mouse, 1280, 720))
   press_map(tab, 3, 3)
   wait(100ms)
   tab.press("w")

@@ -1,6 +1,6 @@
 import test_tabs { css, wait }
 import ../helpers {
-  map_color, open_map, open_planting, orchard, plant, press_map, rest, text_of, x_of,
+  map_color, open_map, open_planting, orchard, plant, press_map, rest, text_of, window_for, x_of,
 }
 
 with test_tabs
@@ -37,7 +37,7 @@ test "she can plant by the keyboard alone, and doesn't walk" {
 }
 
 test "while she plants there are no arrow buttons, and each press of a double click counts" {
-  tab = open_map()
+  tab = open_map(tab: window_for(:mouse, 1280, 720))
   expect tab.count(css(".steps button")) == 4
   tab.click("Plant your own")
   expect tab.count(css(".steps button")) == 0

@@ -1,5 +1,5 @@
 import test_tabs { BrowserTab, css }
-import ../helpers { is_marked, open_map, open_planting, plant, text_of }
+import ../helpers { is_marked, open_map, open_planting, plant, text_of, window_for }
 
 with test_tabs
 
@@ -63,7 +63,8 @@ test "twelve trees are lettered A to L, and a thirteenth is refused" {
 }
 
 test "a lone answer is counted in the singular" {
-  tab = open_planting()
+  tab = open_map(tab: window_for(:mouse, 1280, 720))
+  tab.click("Plant your own")
   plant(tab, [(-4, 4), (-3, 7), (-2, 5), (0, 8), (0, 9), (4, 6), (4, 7), (5, 9)])
   expect verdict_on(tab) == "1 answer on the map."
 }

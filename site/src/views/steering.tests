@@ -1,5 +1,5 @@
 import test_tabs { css }
-import ../helpers { open_map, rest, text_of }
+import ../helpers { open_map, rest, text_of, window_for }
 
 with test_tabs
 
@@ -14,7 +14,7 @@ test "on the map, the arrows step by the compass and don't turn her" {
 }
 
 test "on the map, an arrow with Alt, Ctrl or Meta neither steps nor turns" {
-  tab = open_map()
+  tab = open_map(tab: window_for(:mouse, 1280, 720))
   for held in ["alt", "ctrl", "meta"] { tab.press_in(css("#map"), "{held}+up") }
   rest()
   expect text_of(tab, "#bearing, #position") == "7° | At the gate"

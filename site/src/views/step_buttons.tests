@@ -1,12 +1,12 @@
 import test_tabs
-import ../helpers { press_map, rest, text_of, visit_link }
+import ../helpers { press_map, rest, text_of, visit_link, window_for }
 import ../rules/samples { far_trees }
 
 with test_tabs
 
 test "with only a mouse, she steps past each edge of the map" {
   set_time_limit(120s)
-  tab = visit_link(far_trees)
+  tab = visit_link(far_trees, tab: window_for(:mouse, 1280, 720))
   (east, north, steps, position, is_answer) = each(
     (-6, -1, "west", "7 west, 1 south", true),
     (6, -2, "east south", "7 east, 3 south", true),
