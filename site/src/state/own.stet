@@ -46,8 +46,8 @@ pub fn set(found: Challenge) {
 
 pub fn save_spot(spot: Spot) { @saved_spot.set(spot) }
 
-// Each change from here to `drop` leaves alone a challenge that another tab set while this one was
-// asleep.
+// `take_hint`, `finish` and `drop` each leave alone a challenge that another tab set while this one
+// was asleep.
 
 pub fn take_hint() {
   seen = @planted
