@@ -51,6 +51,7 @@ fn every_layout(tab: BrowserTab) -> List<Layout> {
 fn layouts_of_hints(tab: BrowserTab) -> List<Layout> {
   var seen: List<Layout> = [layout_of(tab)]
   for _ in 0..5 { seen.push(layout_after(tab, "Hint")) }
+  expect tab.is_disabled("Hint")
   seen
 }
 
